@@ -1,0 +1,100 @@
+// Levers, and the locks between them.
+
+// A lever goes by the number on its plate.
+pub type Lever = Int where it >= 1
+
+// A lever stands normal until it's pulled, and is then reversed.
+pub type Position = normal | reversed
+
+pub data Setting { lever: Lever, position: Position }
+
+pub type Rule =
+  // The two levers are never reversed together.
+  | locks(Lever, Lever)
+  // The lever is only ever reversed while at least one of its releases is.
+  | released_by(Lever, List<Lever>)
+  // While the first lever is reversed, the second can't leave the position, or either position if
+  // none is given. Unlike the other rules, this doesn't work backward.
+  | holds(Lever, Lever, Position?)
+
+// A rule, which is in force while all of its conditions are met. `line` is its line in the frame's
+// file.
+pub data Lock { line: Int, rule: Rule, conditions: List<Setting> = [] }
+
+// How all the levers stand. It starts with each of them normal.
+pub data Levers { reversed: Set<Lever> = Set() }
+
+pub fn Position.opposite(self) -> Position {
+  match self {
+    :normal => :reversed
+    :reversed => :normal
+  }
+}
+
+pub fn Levers.position(self, lever: Lever) -> Position {
+  if @reversed.has(lever) { :reversed } else { :normal }
+}
+
+// Returns how the levers would stand if this one were thrown over, whatever holds it.
+pub fn Levers.with_moved(self, lever: Lever) -> Levers {
+  claim result.reversed.has(lever) != @reversed.has(lever)
+  claim every other: Lever {
+    if other != lever { result.reversed.has(other) == @reversed.has(other) }
+  }
+
+  var reversed = copy @reversed
+  if reversed.has(lever) { _ = reversed.swap_remove(lever) } else { reversed.add(lever) }
+  Levers { reversed }
+}
+
+fn Lock.is_in_force(self, levers: Levers) -> Bool {
+  @conditions.all(condition => levers.position(condition.lever) == condition.position)
+}
+
+// Says whether this lock stops `lever` from moving, which would take the frame from `now` to
+// `next`. A rule about how levers may stand is judged on `next`, whichever lever moves. That's what
+// makes it work in both directions, and on the levers in its conditions.
+pub fn Lock.stops(self, lever: Lever, now: Levers, next: Levers) -> Bool {
+  claim result == (is_broken(self, next) or has_hold_of(self, lever, now))
+
+  match @rule {
+    :locks(first, second) =>
+      next.reversed.has(first) and next.reversed.has(second) and @is_in_force(next)
+    :released_by(released, releases) => next.reversed.has(released)
+      and not releases.any(release => next.reversed.has(release))
+      and @is_in_force(next)
+    :holds(holder, held, position) => held == lever
+      and now.reversed.has(holder)
+      and position != now.position(lever).opposite()
+      and @is_in_force(now)
+  }
+}
+
+// What each kind of lock means, for claims.
+
+pub spec fn stands(levers: Levers, lever: Lever, position: Position) -> Bool {
+  levers.reversed.has(lever) == (position is :reversed)
+}
+
+pub spec fn meets_conditions(lock: Lock, levers: Levers) -> Bool {
+  every condition in lock.conditions { stands(levers, condition.lever, condition.position) }
+}
+
+// The levers stand in a way that the lock forbids.
+pub spec fn is_broken(lock: Lock, levers: Levers) -> Bool {
+  meets_conditions(lock, levers) and match lock.rule {
+    :locks(first, second) => stands(levers, first, :reversed) and stands(levers, second, :reversed)
+    :released_by(released, releases) => stands(levers, released, :reversed)
+      and every release in releases { stands(levers, release, :normal) }
+    :holds(_, _, _) => false
+  }
+}
+
+// The lock keeps the lever where it is.
+pub spec fn has_hold_of(lock: Lock, lever: Lever, levers: Levers) -> Bool {
+  :holds(holder, held, position) = lock.rule else return false
+  held == lever
+    and meets_conditions(lock, levers)
+    and stands(levers, holder, :reversed)
+    and (if position is some(only) { stands(levers, lever, only) } else { true })
+}
