@@ -47,6 +47,16 @@ pub fn Levers.with_moved(self, lever: Lever) -> Levers {
   Levers { reversed }
 }
 
+// Returns each lever that the lock names, in the order that it's written.
+pub fn Lock.levers(self) -> List<Lever> {
+  in_rule: List<Lever> = match @rule {
+    :locks(first, second) | :holds(first, second, _) => [first, second]
+    :released_by(released, releases) => [released] + releases
+  }
+
+  in_rule + @conditions.map(condition => condition.lever)
+}
+
 fn Lock.is_in_force(self, levers: Levers) -> Bool {
   @conditions.all(condition => levers.position(condition.lever) == condition.position)
 }

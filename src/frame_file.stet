@@ -1,0 +1,135 @@
+// Reads an instructor's description of a frame. README.md gives the language.
+import ./frame { Frame }
+import ./locks { Lever, Lock, Position, Rule, Setting }
+import ./words { Mistake, Words, without_comment }
+
+pub data LineMistake { line: Int, message: Text }
+pub data BadFrame { mistakes: List<LineMistake> }
+
+// Fails with the first mistake on each line that has one.
+pub fn parse(text: Str) -> Frame {
+  var frame = Frame {}, mistakes = List<LineMistake>()
+  for index, line in text.trim_prefix("\u{feff}").lines() {
+    var words = Words(without_comment(line))
+    if words.is_empty() { continue }
+    read_statement(edit frame, edit words, index + 1) catch mistake {
+      mistakes.push(LineMistake { line: index + 1, message: mistake.message })
+    }
+  }
+
+  if not mistakes.is_empty() { fail BadFrame { mistakes } }
+  frame
+}
+
+fn read_statement(edit frame: Frame, edit words: Words, line: Int) {
+  if words.eat("lever") { return read_lever(edit frame, edit words) }
+  if not words.is_at_number() { fail words.unexpected("\"lever\" or a lever's number") }
+  rules = read_rules(frame, edit words)
+  add_locks(edit frame, edit words, rules, line)
+}
+
+// lever 1 Down home
+fn read_lever(edit frame: Frame, edit words: Words) {
+  lever = words.lever()
+  if frame.labels.has(lever) { fail Mistake { message: "there's already a lever {lever}" } }
+  frame.labels[lever] = words.remainder()
+}
+
+fn read_known_lever(frame: Frame, edit words: Words) -> Lever {
+  lever = words.lever()
+  if not frame.labels.has(lever) {
+    fail Mistake { message: "there's no \"lever {lever}\" line above this one" }
+  }
+
+  lever
+}
+
+// 1 locks 2 and 3
+// 1 released by 2 or 3
+// 1 holds 2 and 3 normal
+fn read_rules(frame: Frame, edit words: Words) -> List<Rule> {
+  lever = read_known_lever(frame, edit words)
+  if words.eat("locks") {
+    others = read_levers(frame, edit words)
+    if others.is_choice {
+      fail Mistake { message: "\"or\" only goes with \"released by\"" }
+    }
+
+    others.levers.map(other => Rule.locks(lever, other))
+  } else if words.eat("released") {
+    words.keyword("by")
+    releases = read_levers(frame, edit words)
+    if releases.is_choice { return [:released_by(lever, releases.levers)] }
+    releases.levers.map(release => Rule.released_by(lever, [release]))
+  } else if words.eat("holds") {
+    read_held(frame, edit words).map(((held, position)) => Rule.holds(lever, held, position))
+  } else {
+    fail words.unexpected("\"locks\", \"released by\" or \"holds\"")
+  }
+}
+
+// Levers that were joined by "or" are a choice.
+data LeverList { levers: List<Lever>, is_choice: Bool }
+
+fn read_levers(frame: Frame, edit words: Words) -> LeverList {
+  var levers = List<Lever>(), has_and = false, has_or = false
+  loop {
+    levers.push(read_known_lever(frame, edit words))
+    if words.eat("and") {
+      has_and = true
+    } else if words.eat("or") {
+      has_or = true
+    } else if not words.is_at_number() {
+      break
+    }
+  }
+
+  if has_and and has_or {
+    fail Mistake { message: "put \"and\" and \"or\" on separate lines" }
+  }
+
+  LeverList { levers, is_choice: has_or }
+}
+
+// 2 and 3 normal
+fn read_held(frame: Frame, edit words: Words) -> List<(Lever, Position?)> {
+  var held = List<(Lever, Position?)>()
+  loop {
+    lever = read_known_lever(frame, edit words)
+    held.push((lever, read_position(edit words)))
+    if not (words.eat("and") or words.is_at_number()) { return held }
+  }
+}
+
+fn read_position(edit words: Words) -> Position? {
+  if words.eat("normal") { :normal } else if words.eat("reversed") { :reversed } else { none }
+}
+
+// when 2 reversed and 3 normal
+fn read_conditions(frame: Frame, edit words: Words) -> List<Setting> {
+  var conditions = List<Setting>()
+  if not words.eat("when") { return conditions }
+  loop {
+    lever = read_known_lever(frame, edit words)
+    position = read_position(edit words) else fail words.unexpected("\"normal\" or \"reversed\"")
+    conditions.push(Setting { lever, position })
+    if not (words.eat("and") or words.is_at_number()) { return conditions }
+  }
+}
+
+// Reads the conditions that end the line, and adds a lock for each of its rules.
+fn add_locks(edit frame: Frame, edit words: Words, rules: [Rule], line: Int) {
+  conditions = read_conditions(frame, edit words)
+  words.end()
+  for rule in rules {
+    lock = Lock { line, rule, conditions }
+
+    // Such a lock would jam its own lever, or never be in force.
+    var named = Set<Lever>()
+    for lever in lock.levers() {
+      if not named.add(lever) { fail Mistake { message: "this lock names {lever} twice" } }
+    }
+
+    frame.locks.push(lock)
+  }
+}

@@ -1,0 +1,51 @@
+const four_levers = "lever 1\nlever 2\nlever 3\nlever 4\n"
+
+fn rules_of(line: Str) -> List<Rule> { parse(four_levers + line).locks.map(lock => lock.rule) }
+
+fn mistake_in(lines: Str) -> Text {
+  _ = parse(four_levers + lines) catch bad { return bad.mistakes[0].message }
+  "no mistake"
+}
+
+test "a lever's label is the rest of its line" {
+  frame = parse("\u{feff}# Ashcombe\r\n\r\nlever 7 Down home, main  # tall post\r\nLever 2")
+  expect frame.labels == Map.of_pairs<Lever, Text>([(7, "Down home, main"), (2, "")])
+}
+
+test "a list makes a lock for each lever, unless it's a choice" {
+  expect rules_of("1 locks 2, 3 and 4") == [:locks(1, 2), :locks(1, 3), :locks(1, 4)]
+  expect rules_of("1 released by 2, 3") == [:released_by(1, [2]), :released_by(1, [3])]
+  expect rules_of("1 released by 2, 3 or 4") == [:released_by(1, [2, 3, 4])]
+  expect rules_of("1 holds 2, 3 normal and 4 reversed")
+    == [:holds(1, 2, none), :holds(1, 3, Position.normal), :holds(1, 4, Position.reversed)]
+}
+
+test "conditions go on every lock of their line" {
+  conditions: List<Setting> = [
+    Setting { lever: 3, position: :reversed },
+    Setting { lever: 4, position: :normal },
+  ]
+  expect parse(four_levers + "lever 5\n1 locks 2, 5 when 3 reversed and 4 normal").locks == [
+    Lock { line: 6, rule: :locks(1, 2), conditions },
+    Lock { line: 6, rule: :locks(1, 5), conditions },
+  ]
+}
+
+test "a mistake in a lever or a lock is explained" {
+  expect mistake_in("lever 1 Again") == "there's already a lever 1"
+  expect mistake_in("1 locks 9") == "there's no \"lever 9\" line above this one"
+  expect mistake_in("1 locks 2 and") == "expected a lever's number, but the line ends"
+  expect mistake_in("1 locks 2 if 3") == "expected nothing more, but found \"if\""
+  expect mistake_in("1 locks 2 or 3") == "\"or\" only goes with \"released by\""
+  expect mistake_in("1 released 2") == "expected \"by\", but found \"2\""
+  expect mistake_in("1 released by 2 and 3 or 4") == "put \"and\" and \"or\" on separate lines"
+  expect mistake_in("1 locks 2 when 3") == "expected \"normal\" or \"reversed\", but the line ends"
+  expect mistake_in("1 locks 1") == "this lock names 1 twice"
+  expect mistake_in("1 holds 2 when 3 normal and 3 reversed") == "this lock names 3 twice"
+}
+
+test "every line with a mistake is reported" {
+  expect parse("lever 1\nleaver 2\n\n1 jams 1") fails BadFrame {
+    mistakes: [LineMistake { line: 2, .. }, LineMistake { line: 4, .. }],
+  }
+}

@@ -1,0 +1,66 @@
+// Reads one line a word at a time, for both of the languages: the frame's and the trainee's.
+import ./locks { Lever }
+
+// What's wrong with a line, in words for whoever wrote it.
+pub data Mistake { message: Text }
+
+// The part of a line that's still to be read. Spaces and commas separate words.
+pub type Words { rest: Str }
+
+const separators = ascii_set(" \t,")
+
+pub fn without_comment(line: Str) -> Str { line.cut('#').0 }
+
+pub fn Words.new(line: Str) -> Words { Words { rest: line.trim_chars(separators) } }
+
+pub fn Words.is_empty(self) -> Bool { @rest.is_empty() }
+
+// Returns the next word, which is empty at the end of the line.
+fn Words.peek(self) -> Str { @rest[..(@rest.find_in(separators) else @rest.size)] }
+
+fn Words.skip(edit self) { @rest = @rest[@peek().size..].trim_chars(separators) }
+
+pub fn Words.is_at(self, keyword: Str) -> Bool { @peek().equals_no_case_ascii(keyword) }
+
+// Reads the keyword, in capitals or not, if it's next.
+pub fn Words.eat(edit self, keyword: Str) -> ignorable Bool {
+  is_next = @is_at(keyword)
+  if is_next { @skip() }
+  is_next
+}
+
+pub fn Words.unexpected(self, wanted: Str) -> Mistake {
+  found = if @is_empty() { "the line ends" } else { "found \"{@peek()}\"" }
+  Mistake { message: "expected {wanted}, but {found}" }
+}
+
+pub fn Words.keyword(edit self, keyword: Str) {
+  if not @eat(keyword) { fail @unexpected("\"{keyword}\"") }
+}
+
+pub fn Words.end(self) {
+  if not @is_empty() { fail @unexpected("nothing more") }
+}
+
+pub fn Words.is_at_number(self) -> Bool { @rest.get(0) is some('0'..='9') }
+
+pub fn Words.lever(edit self) -> Lever {
+  number = @peek().parse_digits(10) else fail @unexpected("a lever's number")
+  lever = Lever.of(number) else fail @unexpected("a lever's number, from 1 up")
+  @skip()
+  lever
+}
+
+pub fn Words.remainder(self) -> Text { @rest }
+
+test "words are separated by spaces and commas" {
+  var words = Words(without_comment("  Pull 1,2 ,\t3 # 4"))
+  expect not words.eat("pul") and words.eat("pull")
+  expect words.lever() == 1 and words.lever() == 2 and words.lever() == 3
+  expect words.lever() fails Mistake { message: "expected a lever's number, but the line ends" }
+}
+
+test "a lever's number is a positive whole number" {
+  var words = Words(each("0", "-1", "+1", "1.5", "1a", "99999999999999999999"))
+  expect words.lever() fails Mistake { .. }
+}
