@@ -1,0 +1,44 @@
+// What a trainee types.
+import ./locks { Setting }
+import ./words { Words, without_comment }
+
+pub type Command = lever(Setting) | show | help
+
+pub const help = """
+  pull 3       pull lever 3
+  replace 3    put it back to normal
+  show         say how everything stands
+  Put each move on a line of its own, or put commas between them.
+  """
+
+// Reads a whole line, so that none of it is carried out if any of it is mistyped.
+pub fn parse_line(line: Str) -> List<Command> {
+  var words = Words(without_comment(line)), commands = List<Command>()
+  while not words.is_empty() { commands.push(read_command(edit words)) }
+  commands
+}
+
+fn read_command(edit words: Words) -> Command {
+  if words.eat("pull") {
+    return :lever(Setting { lever: words.lever(), position: :reversed })
+  }
+
+  if words.eat("replace") {
+    return :lever(Setting { lever: words.lever(), position: :normal })
+  }
+
+  if words.eat("show") { return :show }
+  if words.eat("help") { return :help }
+  fail words.unexpected("a move (\"help\" lists them)")
+}
+
+pub fn lever_command(move: Setting) -> Text {
+  match move.position {
+    :reversed => "pull {move.lever}"
+    :normal => "replace {move.lever}"
+  }
+}
+
+test "a lever's move reads back as it's written" (move: Setting) {
+  expect parse_line("{lever_command(move)}, show  # a comment") == [:lever(move), :show]
+}

@@ -1,0 +1,66 @@
+// Puts moves, refusals and the state of the box into words.
+import ./frame { Frame }
+import ./locks { Lever, Lock, Position, Setting }
+import ./signal_box { LeverRefusal, SignalBox }
+
+fn lever_name(frame: Frame, lever: Lever) -> Text {
+  if frame.labels.get(lever) is some(label) and not label.is_empty() {
+    "{lever} ({label})"
+  } else {
+    "{lever}"
+  }
+}
+
+fn lever_state(box: SignalBox, lever: Lever) -> Text {
+  "{lever_name(box.frame, lever)} is {box.levers.position(lever).name}"
+}
+
+fn held_text(lever: Lever, position: Position?) -> Text {
+  if position is some(only) { "{lever} {only.name}" } else { "{lever}" }
+}
+
+// Writes the lock in the frame's own language.
+pub fn lock_text(lock: Lock) -> Text {
+  rule = match lock.rule {
+    :locks(first, second) => "{first} locks {second}"
+    :released_by(released, releases) =>
+      "{released} released by {releases.map(release => "{release}").join(" or ")}"
+    :holds(holder, held, position) => "{holder} holds {held_text(held, position)}"
+  }
+
+  if lock.conditions.is_empty() { return rule }
+  conditions = lock.conditions.map(condition => "{condition.lever} {condition.position.name}")
+  "{rule} when {conditions.join(" and ")}"
+}
+
+// Quotes the lock, and says how its other levers stand.
+fn lock_reason(box: SignalBox, lock: Lock, lever: Lever) -> Text {
+  facts = lock.levers().filter(other => other != lever).map(other => lever_state(box, other))
+  "\"{lock_text(lock)}\" (line {lock.line}): {facts.join(", and ")}."
+}
+
+pub fn lever_moved(frame: Frame, move: Setting) -> Text {
+  verb = if move.position is :reversed { "Pulled" } else { "Replaced" }
+  "{verb} {lever_name(frame, move.lever)}."
+}
+
+pub fn lever_refused(box: SignalBox, move: Setting, refusal: LeverRefusal) -> List<Text> {
+  verb = if move.position is :reversed { "pull" } else { "replace" }
+  heading = "Can't {verb} {lever_name(box.frame, move.lever)}"
+  match refusal {
+    :no_such_lever => ["{heading}: there's no such lever."]
+    :already_there => ["{heading}: it's already {move.position.name}."]
+    :held(holding) => ["{heading}:"] + holding.map(lock => "  {lock_reason(box, lock, move.lever)}")
+  }
+}
+
+// Lists each lever, and whether it could be moved now.
+pub fn overview(box: SignalBox) -> List<Text> {
+  box.frame.labels.keys().sorted().map(lever => {
+    position = box.levers.position(lever)
+    is_free = box.lever_refusal(Setting { lever, position: position.opposite() }) is none
+    number = "{lever}".pad_start(4)
+    freedom = if is_free { "free  " } else { "locked" }
+    "{number}  {position.name.pad_end(8)}  {freedom}  {box.frame.labels[lever]}".trim_end()
+  })
+}
