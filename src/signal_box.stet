@@ -1,15 +1,34 @@
-// A signal box in use: how its levers stand, and which moves it allows.
+// A signal box in use: how its levers stand, where its trains are, and which moves it allows.
 import ./frame { Frame }
 import ./locks { Lever, Levers, Lock, Setting, has_hold_of, is_broken, meets_conditions, stands }
+import ./track { is_cleared, rails_join }
+import ./trains { Train, Trains, occupant }
 
-pub type SignalBox { pub readonly frame: Frozen<Frame>, pub readonly levers: Levers }
+pub type SignalBox {
+  pub readonly frame: Frozen<Frame>,
+  pub readonly levers: Levers,
+  pub readonly trains: Trains,
+}
   // No order of moves ends with a lock broken.
   claim every lock in @frame.locks { not is_broken(lock, @levers) }
+  // No two trains are ever in one section.
+  claim every name, train in @trains {
+    every other_name, other in @trains { name == other_name or train.section != other.section }
+  }
 
 pub type LeverRefusal = no_such_lever | already_there | held(List<Lock>)
 
+pub type TrainRefusal =
+  | no_such_train
+  | name_in_use
+  | no_such_section
+  | occupied(section: Text, by: Text)
+  | buffers
+  | signals_at_danger(List<Lever>)
+  | points_against(Lever)
+
 pub fn SignalBox.new(take frame: Frame) -> SignalBox {
-  SignalBox { frame: Frozen.of(frame), levers: Levers {} }
+  SignalBox { frame: Frozen.of(frame), levers: Levers {}, trains: Map() }
 }
 
 // Moving the lever would break the lock, or the lock has hold of it.
@@ -56,7 +75,7 @@ pub fn SignalBox.move_lever(edit self, move: Setting) {
     if other != move.lever { @levers.position(other) == (old @levers).position(other) }
   }
 
-  claim identical(@frame, old @frame)
+  claim identical(self, SignalBox { ..old self, levers: @levers })
 
   if @lever_refusal(move) is some(refusal) { fail refusal }
   @levers = @levers.with_moved(move.lever)
@@ -70,4 +89,101 @@ pub proof fn mutual_lock_works_both_ways(box: SignalBox, lock: Lock, pulled: Lev
   require every condition in lock.conditions { condition.lever != other }
   require stands(box.levers, pulled, :reversed)
   claim box.lever_refusal(Setting { lever: other, position: :reversed }) is not none
+}
+
+// Only the named train is any different.
+spec fn only_changes(before: SignalBox, after: SignalBox, name: Str) -> Bool {
+  identical(after.frame, before.frame)
+    and identical(after.levers, before.levers)
+    and every other: Text {
+      other == name or after.trains.get(other) == before.trains.get(other)
+    }
+}
+
+pub fn SignalBox.place(edit self, name: Str, train: Train) {
+  claim if fails { identical(self, old self) } else { @trains.get(name) == train }
+  claim only_changes(old self, self, name)
+
+  if @trains.has(name) { fail TrainRefusal.name_in_use }
+  if not @frame.track.sections.has(train.section) { fail TrainRefusal.no_such_section }
+  @check_clear(train.section)
+  @trains[name] = train
+}
+
+pub fn SignalBox.turn(edit self, name: Str) {
+  claim match (old @trains).get(name) {
+    some(was) => succeeds
+      and @trains.get(name) is some(now)
+      and now.section == was.section
+      and now.heading != was.heading
+    none => fails and identical(self, old self)
+  }
+
+  claim only_changes(old self, self, name)
+
+  edit train = @trains.get(name) else fail TrainRefusal.no_such_train
+  train.heading = train.heading.opposite()
+}
+
+// The signals and the rails let the train into the section, and no train is there.
+spec fn may_enter(box: SignalBox, train: Train, section: Str) -> Bool {
+  is_cleared(box.frame.track, train.section, train.heading, box.levers)
+    and rails_join(box.frame.track, train.section, train.heading, section, box.levers)
+    and every _, other in box.trains { other.section != section }
+}
+
+// The train is at the edge of the layout, and the signals let it go.
+spec fn may_leave(box: SignalBox, train: Train) -> Bool {
+  is_cleared(box.frame.track, train.section, train.heading, box.levers)
+    and box.frame.track.end(train.section, train.heading) is :outside
+}
+
+// Moves the train into the next section, or out of the layout.
+pub fn SignalBox.advance(edit self, name: Str) {
+  claim if fails { identical(self, old self) }
+  claim only_changes(old self, self, name)
+
+  // A train only goes where the points lead and the signals allow.
+  claim if succeeds {
+    (old @trains).get(name) is some(was) and match @trains.get(name) {
+      some(now) => now.heading == was.heading and may_enter(old self, was, now.section)
+      none => may_leave(old self, was)
+    }
+  }
+
+  // A train with somewhere to go isn't refused.
+  claim if fails and (old @trains).get(name) is some(was) {
+    not may_leave(old self, was) and every section: Text { not may_enter(old self, was, section) }
+  }
+
+  train = @trains.get(name) else fail TrainRefusal.no_such_train
+  match @next_section(train) {
+    some(section) => @trains[name] = Train { section, heading: train.heading }
+    none => @trains.retain((other, _) => other != name)
+  }
+}
+
+// Returns none if the train would leave the layout, and fails if it can't move.
+fn SignalBox.next_section(self, train: Train) -> Text? {
+  track = @frame.track
+  signals = track.stopping_signals(train.section, train.heading, @levers)
+  if not signals.is_empty() { fail TrainRefusal.signals_at_danger(signals) }
+  next: Text = match track.end(train.section, train.heading) {
+    :buffers => fail TrainRefusal.buffers
+    :outside => return none
+    :plain(section) => section
+    :points(facing) => facing.lie(@levers)
+  }
+
+  if track.end(next, train.heading.opposite()) is :points(trailing)
+      and trailing.lie(@levers) != train.section {
+    fail TrainRefusal.points_against(trailing.lever)
+  }
+
+  @check_clear(next)
+  next
+}
+
+fn SignalBox.check_clear(self, section: Str) {
+  if occupant(@trains, section) is some(other) { fail TrainRefusal.occupied(section, other) }
 }

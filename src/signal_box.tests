@@ -1,4 +1,6 @@
 import ./locks { Position, Rule }
+import ./track { End, Points, Signal, Track }
+import ./trains { Heading }
 
 // Returns a box with levers 1 to 4 and one lock, which is on line 7.
 fn box_with(take rule: Rule, take conditions: List<Setting> = []) -> SignalBox {
@@ -65,4 +67,66 @@ test "a lever has to exist, and have somewhere to go" {
   var box = box_with(:locks(1, 2))
   expect box.pull(5) fails :no_such_lever
   expect box.put_back(1) fails :already_there
+}
+
+// Down trains go from "stem" to "main" or "siding", by points 2. Signals 1 and 3 stand at the
+// points.
+fn junction() -> SignalBox {
+  points = Points { lever: 2, normal: "main", reversed: "siding" }
+  track = Track {
+    sections: Set.of<Text>(["stem", "main", "siding"]),
+    up_ends: Map.of_pairs<Text, End>([("main", :plain("stem")), ("siding", :plain("stem"))]),
+    down_ends: Map.of_pairs<Text, End>([("stem", :points(points)), ("main", :outside)]),
+    signals: [
+      Signal { lever: 1, section: "stem", heading: :down },
+      Signal { lever: 3, section: "stem", heading: :down },
+    ],
+  }
+
+  SignalBox(Frame { labels: Map.of_pairs<Lever, Text>([(1, ""), (2, ""), (3, "")]), track })
+}
+
+fn SignalBox.put(edit self, name: Str, section: Str, heading: Heading) {
+  @place(name, Train { section, heading })
+}
+
+test "a train follows the points as they lie, whichever signal is off" {
+  var box = junction()
+  is_reversed = each(false, true)
+  if is_reversed { box.pull(2) }
+  box.put("goods", "stem", :down)
+  expect box.advance("goods") fails :signals_at_danger([1, 3])
+  box.pull(each(1, 3))
+  box.advance("goods")
+  expect box.trains["goods"].section == if is_reversed { "siding" } else { "main" }
+}
+
+test "a train can't run through points that are set against it" {
+  var box = junction()
+  box.put("goods", "siding", :up)
+  expect box.advance("goods") fails :points_against(2)
+  box.pull(2)
+  box.advance("goods")
+  expect box.advance("goods") fails :buffers
+}
+
+test "a section takes one train, until it has left" {
+  var box = junction()
+  box.put("goods", "stem", :down)
+  box.put("express", "main", :up)
+  box.pull(1)
+  expect box.advance("goods") fails :occupied("main", "express")
+  expect box.put("pilot", "main", :up) fails :occupied("main", "express")
+  box.turn("express")
+  box.advance("express")
+  expect box.advance("express") fails :no_such_train
+  box.advance("goods")
+}
+
+test "a new train needs a section that exists, and a name of its own" {
+  var box = junction()
+  box.put("goods", "stem", :down)
+  expect box.put("goods", "main", :up) fails :name_in_use
+  expect box.put("pilot", "yard", :up) fails :no_such_section
+  expect box.turn("pilot") fails :no_such_train
 }

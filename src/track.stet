@@ -1,0 +1,81 @@
+// The track: named sections, each with an up end and a down end, and the signals beside them.
+import ./locks { Lever, Levers, stands }
+import ./trains { Heading }
+
+// Points at one end of a section, with the section that they lead to in each position.
+pub data Points { lever: Lever, normal: Text, reversed: Text }
+
+// What's at one end of a section. Past `outside`, the line belongs to another box.
+pub type End = buffers | outside | plain(Text) | points(Points)
+
+// A signal at the end of a section, for trains with that heading. It's off while its lever is
+// reversed, and otherwise at danger.
+pub data Signal { lever: Lever, section: Text, heading: Heading }
+
+pub data Track {
+  sections: Set<Text> = Set(),
+  // An end that isn't listed has buffers.
+  up_ends: Map<Text, End> = Map(),
+  down_ends: Map<Text, End> = Map(),
+  signals: List<Signal> = [],
+}
+
+// Returns the end that a train with this heading leaves the section by.
+pub fn Track.end(self, section: Str, heading: Heading) -> End {
+  match heading {
+    :up => @up_ends.get(section) else :buffers
+    :down => @down_ends.get(section) else :buffers
+  }
+}
+
+pub fn Points.lie(self, levers: Levers) -> Str {
+  claim result == if stands(levers, @lever, :reversed) { @reversed } else { @normal }
+
+  match levers.position(@lever) {
+    :normal => @normal
+    :reversed => @reversed
+  }
+}
+
+// Returns the levers of the signals that stop a train here. Several may stand together, as at a
+// junction, and then any one of them lets it by.
+pub fn Track.stopping_signals(self, section: Str, heading: Heading, levers: Levers) -> List<Lever> {
+  claim result.is_empty() == is_cleared(self, section, heading, levers)
+
+  here = @signals.filter(signal => signal.section == section and signal.heading == heading)
+  if here.any(signal => levers.reversed.has(signal.lever)) { return [] }
+  here.map(signal => signal.lever)
+}
+
+// There's no signal here for a train with this heading, or one of those that there are is off.
+pub spec fn is_cleared(track: Track, section: Str, heading: Heading, levers: Levers) -> Bool {
+  (every signal in track.signals { signal.section != section or signal.heading != heading })
+    or any signal in track.signals {
+      signal.section == section
+        and signal.heading == heading
+        and stands(levers, signal.lever, :reversed)
+    }
+}
+
+// With the points as they lie, the rails run from one section to the other, and any points that a
+// train meets from behind are set for it.
+pub spec fn rails_join(track: Track, from: Str, heading: Heading, to: Str, levers: Levers) -> Bool {
+  (ahead, behind) = match heading {
+    :up => (track.up_ends.get(from), track.down_ends.get(to))
+    :down => (track.down_ends.get(from), track.up_ends.get(to))
+  }
+
+  leads_there = match ahead {
+    some(:plain(next)) => next == to
+    some(:points(facing)) => is_set_for(facing, to, levers)
+    else => false
+  }
+
+  leads_there
+    and if behind is some(:points(trailing)) { is_set_for(trailing, from, levers) } else { true }
+}
+
+spec fn is_set_for(points: Points, section: Str, levers: Levers) -> Bool {
+  (stands(levers, points.lever, :normal) and points.normal == section)
+    or (stands(levers, points.lever, :reversed) and points.reversed == section)
+}
