@@ -1,6 +1,10 @@
 // Reads an instructor's description of a frame. README.md gives the language.
+part track_lines
+
 import ./frame { Frame }
 import ./locks { Lever, Lock, Position, Rule, Setting }
+import ./track { End, Points, Signal, Track }
+import ./trains { Heading }
 import ./words { Mistake, Words, without_comment }
 
 pub data LineMistake { line: Int, message: Text }
@@ -9,21 +13,32 @@ pub data BadFrame { mistakes: List<LineMistake> }
 // Fails with the first mistake on each line that has one.
 pub fn parse(text: Str) -> Frame {
   var frame = Frame {}, mistakes = List<LineMistake>()
+  var section_lines = List<Int>()  // The line that first names each section.
   for index, line in text.trim_prefix("\u{feff}").lines() {
     var words = Words(without_comment(line))
     if words.is_empty() { continue }
     read_statement(edit frame, edit words, index + 1) catch mistake {
       mistakes.push(LineMistake { line: index + 1, message: mistake.message })
     }
+
+    section_lines.grow_to(frame.track.sections.size, index + 1)
   }
 
+  // A line with a mistake leaves loose ends, which would only distract from it.
+  if mistakes.is_empty() { mistakes = loose_ends(frame.track, section_lines) }
   if not mistakes.is_empty() { fail BadFrame { mistakes } }
   frame
 }
 
 fn read_statement(edit frame: Frame, edit words: Words, line: Int) {
   if words.eat("lever") { return read_lever(edit frame, edit words) }
-  if not words.is_at_number() { fail words.unexpected("\"lever\" or a lever's number") }
+  if words.eat("track") { return read_track(edit frame.track, edit words) }
+  if words.eat("points") { return read_points(edit frame, edit words) }
+  if words.eat("signal") { return read_signal(edit frame, edit words) }
+  if not words.is_at_number() {
+    fail words.unexpected("\"lever\", \"track\", \"points\", \"signal\" or a lever's number")
+  }
+
   rules = read_rules(frame, edit words)
   add_locks(edit frame, edit words, rules, line)
 }

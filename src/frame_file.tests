@@ -49,3 +49,69 @@ test "every line with a mistake is reported" {
     mistakes: [LineMistake { line: 2, .. }, LineMistake { line: 4, .. }],
   }
 }
+
+test "track and points are written in the down direction" {
+  track = parse(
+    four_levers + """
+      track outside to approach to west
+      points 2 west to main or loop
+      points 3 main or loop to east
+      track east to buffers
+      signal 1 stops down trains at approach
+      """
+  ).track
+  expect track.up_ends == Map.of_pairs<Text, End>([
+    ("approach", :outside),
+    ("west", :plain("approach")),
+    ("main", :plain("west")),
+    ("loop", :plain("west")),
+    ("east", :points(Points { lever: 3, normal: "main", reversed: "loop" })),
+  ])
+  expect track.down_ends == Map.of_pairs<Text, End>([
+    ("approach", :plain("west")),
+    ("west", :points(Points { lever: 2, normal: "main", reversed: "loop" })),
+    ("main", :plain("east")),
+    ("loop", :plain("east")),
+    ("east", :buffers),
+  ])
+  expect track.signals == [Signal { lever: 1, section: "approach", heading: :down }]
+}
+
+test "a crossover is two sets of points on one lever, in either order" {
+  (first, second) = ("points 1 a to b or y\n", "points 1 x or a to y\n")
+  edges = "track outside to a\ntrack outside to x\ntrack b to outside\ntrack y to outside\n"
+  track = parse(four_levers + each(first + second, second + first) + edges).track
+  expect track.end("a", :down) == :points(Points { lever: 1, normal: "b", reversed: "y" })
+  expect track.end("y", :up) == :points(Points { lever: 1, normal: "x", reversed: "a" })
+}
+
+test "a mistake in the track is explained" {
+  expect mistake_in("track a") == "expected \"to\", but the line ends"
+  expect mistake_in("track a to a") == "a can't lead to itself"
+  expect mistake_in("points 1 a to a or b") == "a can't lead to itself"
+  expect mistake_in("track outside to buffers")
+    == "expected a section's name, but found \"buffers\""
+  expect mistake_in("track a to outside to b") == "expected nothing more, but found \"to\""
+  expect mistake_in("track a to b\ntrack a to c")
+    == "the down end of a already leads somewhere else"
+  expect mistake_in("points 1 a to b or c\npoints 2 a to b or c")
+    == "the down end of a already leads somewhere else"
+  expect mistake_in("points 1 a to b")
+    == "points have one section on one side, and two on the other"
+  expect mistake_in("points 1 a to b or b") == "these points lead to b both ways"
+  expect mistake_in("signal 1 stops down trains at a")
+    == "no \"track\" or \"points\" line above this one has a"
+}
+
+test "a misspelled section shows up as loose ends" {
+  advice = "needs track, points, \"buffers\" or \"outside\""
+  _ = parse("track outside to main\n\ntrack mian to buffers") catch bad {
+    expect bad.mistakes == [
+      LineMistake { line: 1, message: "the down end of main {advice}" },
+      LineMistake { line: 3, message: "the up end of mian {advice}" },
+    ]
+    return
+  }
+
+  expect false
+}

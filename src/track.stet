@@ -28,6 +28,32 @@ pub fn Track.end(self, section: Str, heading: Heading) -> End {
   }
 }
 
+pub data EndInUse { section: Text, heading: Heading }
+
+// Says what's at one end of a section, which is added if it's new. Both halves of a crossover name
+// the same stretch of track, so an end may be given again if the two accounts agree.
+pub fn Track.set_end(edit self, section: Str, heading: Heading, take end: End) {
+  @sections.add(section)
+  edit ends = if heading is :up { @up_ends } else { @down_ends }
+  if ends.get(section) is some(earlier) {
+    if earlier.includes(end) { return }
+    if not end.includes(earlier) { fail EndInUse { section, heading } }
+  }
+
+  ends[section] = end
+}
+
+fn End.includes(self, other: End) -> Bool {
+  match (self, other) {
+    (:points(points), :plain(leg)) => leg == points.normal or leg == points.reversed
+    else => self == other
+  }
+}
+
+pub fn Track.has_end(self, section: Str, heading: Heading) -> Bool {
+  if heading is :up { @up_ends.has(section) } else { @down_ends.has(section) }
+}
+
 pub fn Points.lie(self, levers: Levers) -> Str {
   claim result == if stands(levers, @lever, :reversed) { @reversed } else { @normal }
 

@@ -1,5 +1,6 @@
 // Reads one line a word at a time, for both of the languages: the frame's and the trainee's.
 import ./locks { Lever }
+import ./trains { Heading }
 
 // What's wrong with a line, in words for whoever wrote it.
 pub data Mistake { message: Text }
@@ -49,6 +50,20 @@ pub fn Words.lever(edit self) -> Lever {
   lever = Lever.of(number) else fail @unexpected("a lever's number, from 1 up")
   @skip()
   lever
+}
+
+// Reads any word. `wanted` says what it names.
+pub fn Words.name(edit self, wanted: Str) -> Text {
+  if @is_empty() { fail @unexpected(wanted) }
+  name: Text = @peek()
+  @skip()
+  name
+}
+
+pub fn Words.heading(edit self) -> Heading {
+  if @eat("up") { return :up }
+  if @eat("down") { return :down }
+  fail @unexpected("\"up\" or \"down\"")
 }
 
 pub fn Words.remainder(self) -> Text { @rest }

@@ -1,0 +1,114 @@
+// The lines of a frame's file that describe its track. Each is written in the down direction.
+part of frame_file
+
+const reserved_words: List<Text> = ["to", "or", "outside", "buffers"]
+
+// track outside to approach to platform to buffers
+fn read_track(edit track: Track, edit words: Words) {
+  up_edge = read_edge(edit words)
+  if up_edge is not none { words.keyword("to") }
+  var section = read_section(edit words)
+  if up_edge is some(edge) {
+    set_end(edit track, section, :up, edge)
+    if words.is_empty() { return }
+  }
+
+  loop {
+    words.keyword("to")
+    if read_edge(edit words) is some(edge) {
+      words.end()
+      return set_end(edit track, section, :down, edge)
+    }
+
+    next = read_section(edit words)
+    set_end(edit track, section, :down, :plain(next))
+    set_end(edit track, next, :up, :plain(section))
+    if words.is_empty() { return }
+    section = next
+  }
+}
+
+fn read_edge(edit words: Words) -> End? {
+  if words.eat("outside") { :outside } else if words.eat("buffers") { :buffers } else { none }
+}
+
+// points 2 west to main or loop
+// points 5 main or loop to east
+fn read_points(edit frame: Frame, edit words: Words) {
+  lever = read_known_lever(frame, edit words)
+  up_side = read_sections(edit words)
+  words.keyword("to")
+  down_side = read_sections(edit words)
+  words.end()
+  (toe, normal, reversed, facing) = match (up_side, down_side) {
+    ([toe], [normal, reversed]) => (toe, normal, reversed, Heading.down)
+    ([normal, reversed], [toe]) => (toe, normal, reversed, Heading.up)
+    else => fail Mistake { message: "points have one section on one side, and two on the other" }
+  }
+
+  if normal == reversed {
+    fail Mistake { message: "these points lead to {normal} both ways" }
+  }
+
+  set_end(edit frame.track, toe, facing, :points(Points { lever, normal, reversed }))
+  set_end(edit frame.track, normal, facing.opposite(), :plain(toe))
+  set_end(edit frame.track, reversed, facing.opposite(), :plain(toe))
+}
+
+// signal 1 stops down trains at approach
+fn read_signal(edit frame: Frame, edit words: Words) {
+  lever = read_known_lever(frame, edit words)
+  words.keyword("stops")
+  heading = words.heading()
+  for keyword in ["trains", "at"] { words.keyword(keyword) }
+  section = read_known_section(frame.track, edit words)
+  words.end()
+  frame.track.signals.push_unique(Signal { lever, section, heading })
+}
+
+fn read_section(edit words: Words) -> Text {
+  if reserved_words.any(word => words.is_at(word)) { fail words.unexpected("a section's name") }
+  words.name("a section's name")
+}
+
+fn read_sections(edit words: Words) -> List<Text> {
+  var sections: List<Text> = [read_section(edit words)]
+  while words.eat("or") { sections.push(read_section(edit words)) }
+  sections
+}
+
+fn read_known_section(track: Track, edit words: Words) -> Text {
+  section = read_section(edit words)
+  if not track.sections.has(section) {
+    fail Mistake { message: "no \"track\" or \"points\" line above this one has {section}" }
+  }
+
+  section
+}
+
+fn set_end(edit track: Track, section: Str, heading: Heading, take end: End) {
+  if end is :plain(next) and next == section {
+    fail Mistake { message: "{section} can't lead to itself" }
+  }
+
+  track.set_end(section, heading, end) catch used {
+    fail Mistake {
+      message: "the {used.heading.name} end of {used.section} already leads somewhere else",
+    }
+  }
+}
+
+// Every end has to be accounted for, so that a misspelled section isn't taken for a new siding.
+fn loose_ends(track: Track, section_lines: [Int]) -> List<LineMistake> {
+  var mistakes = List<LineMistake>()
+  for index, section in track.sections.keys() {
+    for heading in Heading.all {
+      if track.has_end(section, heading) { continue }
+      message =
+        "the {heading.name} end of {section} needs track, points, \"buffers\" or \"outside\""
+      mistakes.push(LineMistake { line: section_lines[index], message })
+    }
+  }
+
+  mistakes
+}
