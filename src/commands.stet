@@ -1,13 +1,25 @@
 // What a trainee types.
 import ./locks { Setting }
+import ./trains { Train }
 import ./words { Words, without_comment }
 
-pub type Command = lever(Setting) | show | help
+pub type Command =
+  | lever(Setting)
+  | place(name: Text, Train)
+  | advance(name: Text)
+  | run(name: Text)
+  | turn(name: Text)
+  | show
+  | help
 
 pub const help = """
-  pull 3       pull lever 3
-  replace 3    put it back to normal
-  show         say how everything stands
+  pull 3                                 pull lever 3
+  replace 3                              put it back to normal
+  place goods at approach heading down   put a train named goods in an empty section
+  advance goods                          move it into the next section
+  run goods                              move it as far as it can go
+  turn goods                             have it head the other way
+  show                                   say how everything stands
   Put each move on a line of its own, or put commas between them.
   """
 
@@ -27,9 +39,21 @@ fn read_command(edit words: Words) -> Command {
     return :lever(Setting { lever: words.lever(), position: :normal })
   }
 
+  if words.eat("place") { return read_placing(edit words) }
+  if words.eat("advance") { return :advance(words.name("a train's name")) }
+  if words.eat("run") { return :run(words.name("a train's name")) }
+  if words.eat("turn") { return :turn(words.name("a train's name")) }
   if words.eat("show") { return :show }
   if words.eat("help") { return :help }
   fail words.unexpected("a move (\"help\" lists them)")
+}
+
+fn read_placing(edit words: Words) -> Command {
+  name = words.name("a train's name")
+  words.keyword("at")
+  section = words.name("a section's name")
+  words.keyword("heading")
+  :place(name, Train { section, heading: words.heading() })
 }
 
 pub fn lever_command(move: Setting) -> Text {

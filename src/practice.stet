@@ -2,7 +2,7 @@
 import ./commands { Command }
 import ./frame { Frame }
 import ./locks { Setting }
-import ./signal_box { SignalBox }
+import ./signal_box { SignalBox, TrainRefusal }
 import ./wording
 
 pub type Practice { box: SignalBox, pub readonly has_refused: Bool = false }
@@ -13,6 +13,10 @@ pub fn Practice.new(take frame: Frame) -> Practice { Practice { box: SignalBox(f
 pub fn Practice.answer(edit self, command: Command) -> List<Text> {
   match command {
     :lever(move) => @move_lever(move)
+    :place(name, train) => @move_train("place", name, (edit box) => box.place(name, train))
+    :advance(name) => @move_train("advance", name, (edit box) => box.advance(name))
+    :run(name) => @run_train(name)
+    :turn(name) => @move_train("turn", name, (edit box) => box.turn(name))
     :show => wording.overview(@box)
     :help => commands.help.lines().map(line => "{line}")
   }
@@ -25,4 +29,35 @@ fn Practice.move_lever(edit self, move: Setting) -> List<Text> {
   }
 
   [wording.lever_moved(@box.frame, move)]
+}
+
+fn Practice.move_train(
+  edit self,
+  verb: Str,
+  name: Str,
+  move: fn(edit SignalBox) fails TrainRefusal,
+) -> List<Text> {
+  move(edit @box) catch refusal { return @refuse_train(verb, name, refusal) }
+  [wording.train_state(@box, name)]
+}
+
+fn Practice.refuse_train(edit self, verb: Str, name: Str, refusal: TrainRefusal) -> List<Text> {
+  @has_refused = true
+  ["Can't {verb} {name}: {wording.train_reason(@box, refusal)}."]
+}
+
+// A run is only refused if the train can't move at all.
+fn Practice.run_train(edit self, name: Str) -> List<Text> {
+  start = @box.trains.get(name) else return @refuse_train("run", name, :no_such_train)
+  var visited = Set.of([start.section]), lines = List<Text>()
+  loop {
+    @box.advance(name) catch refusal {
+      if lines.is_empty() { return @refuse_train("run", name, refusal) }
+      return lines + ["{name} stops: {wording.train_reason(@box, refusal)}."]
+    }
+
+    lines.push(wording.train_state(@box, name))
+    train = @box.trains.get(name) else return lines
+    if not visited.add(train.section) { return lines + ["{name} stops: it has come full circle."] }
+  }
 }

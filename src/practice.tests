@@ -36,3 +36,53 @@ test "show says how each lever stands, and whether it's free" {
     "   4  normal    free",
   ]
 }
+
+const branch = """
+  lever 1 Home
+  lever 2 Yard points
+  track outside to approach to stem
+  points 2 stem to main or yard
+  track main to outside
+  track yard to buffers
+  signal 1 stops down trains at approach
+  """
+
+const goods_arrives = "place goods at approach heading down"
+
+test "a train runs until it leaves or something stops it" {
+  expect last_answer(branch, "{goods_arrives}, pull 1, run goods")
+    == ["goods is at stem, heading down.", "goods is at main, heading down.", "goods has left."]
+  expect last_answer(branch, "{goods_arrives}, pull 1, pull 2, run goods") == [
+    "goods is at stem, heading down.",
+    "goods is at yard, heading down.",
+    "goods stops: it's at the buffers.",
+  ]
+}
+
+test "a train on a circle of track runs one lap" {
+  expect last_answer("track a to b to a", "place toy at a heading up, run toy") == [
+    "toy is at b, heading up.",
+    "toy is at a, heading up.",
+    "toy stops: it has come full circle.",
+  ]
+}
+
+test "a train's refusal is explained" {
+  expect last_answer(branch, "{goods_arrives}, run goods")
+    == ["Can't run goods: signal 1 (Home) is at danger."]
+  expect last_answer(branch, "place pilot at yard heading up, advance pilot")
+    == ["Can't advance pilot: points 2 (Yard points) are set against it."]
+  expect last_answer(branch, "{goods_arrives}, place pilot at approach heading up")
+    == ["Can't place pilot: goods is at approach."]
+  expect last_answer(branch, "{goods_arrives}, {goods_arrives}")
+    == ["Can't place goods: there's already a train with that name."]
+  expect last_answer(branch, "place pilot at shed heading up")
+    == ["Can't place pilot: there's no section named shed."]
+  verb = each("advance", "run", "turn")
+  expect last_answer(branch, "{verb} ghost") == ["Can't {verb} ghost: there's no such train."]
+}
+
+test "show says where the trains are" {
+  expect last_answer(branch, "{goods_arrives}, turn goods, show")[2..]
+    == ["goods is at approach, heading up."]
+}

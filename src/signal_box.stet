@@ -21,7 +21,7 @@ pub type LeverRefusal = no_such_lever | already_there | held(List<Lock>)
 pub type TrainRefusal =
   | no_such_train
   | name_in_use
-  | no_such_section
+  | no_such_section(Text)
   | occupied(section: Text, by: Text)
   | buffers
   | signals_at_danger(List<Lever>)
@@ -105,7 +105,10 @@ pub fn SignalBox.place(edit self, name: Str, train: Train) {
   claim only_changes(old self, self, name)
 
   if @trains.has(name) { fail TrainRefusal.name_in_use }
-  if not @frame.track.sections.has(train.section) { fail TrainRefusal.no_such_section }
+  if not @frame.track.sections.has(train.section) {
+    fail TrainRefusal.no_such_section(train.section)
+  }
+
   @check_clear(train.section)
   @trains[name] = train
 }

@@ -127,6 +127,6 @@ test "a new train needs a section that exists, and a name of its own" {
   var box = junction()
   box.put("goods", "stem", :down)
   expect box.put("goods", "main", :up) fails :name_in_use
-  expect box.put("pilot", "yard", :up) fails :no_such_section
+  expect box.put("pilot", "yard", :up) fails :no_such_section("yard")
   expect box.turn("pilot") fails :no_such_train
 }

@@ -1,7 +1,7 @@
 // Puts moves, refusals and the state of the box into words.
 import ./frame { Frame }
 import ./locks { Lever, Lock, Position, Setting }
-import ./signal_box { LeverRefusal, SignalBox }
+import ./signal_box { LeverRefusal, SignalBox, TrainRefusal }
 
 fn lever_name(frame: Frame, lever: Lever) -> Text {
   if frame.labels.get(lever) is some(label) and not label.is_empty() {
@@ -54,8 +54,33 @@ pub fn lever_refused(box: SignalBox, move: Setting, refusal: LeverRefusal) -> Li
   }
 }
 
-// Lists each lever, and whether it could be moved now.
+pub fn train_state(box: SignalBox, name: Str) -> Text {
+  train = box.trains.get(name) else return "{name} has left."
+  "{name} is at {train.section}, heading {train.heading.name}."
+}
+
+// Says why the train can't move, or be placed.
+pub fn train_reason(box: SignalBox, refusal: TrainRefusal) -> Text {
+  match refusal {
+    :no_such_train => "there's no such train"
+    :name_in_use => "there's already a train with that name"
+    :no_such_section(section) => "there's no section named {section}"
+    :occupied(section, other) => "{other} is at {section}"
+    :buffers => "it's at the buffers"
+    :signals_at_danger(levers) => {
+      names = levers.map(lever => lever_name(box.frame, lever)).join(" and ")
+      if levers.size == 1 { "signal {names} is at danger" } else { "signals {names} are at danger" }
+    }
+    :points_against(lever) => "points {lever_name(box.frame, lever)} are set against it"
+  }
+}
+
 pub fn overview(box: SignalBox) -> List<Text> {
+  lever_table(box) + box.trains.map((name, _) => train_state(box, name))
+}
+
+// Lists each lever, and whether it could be moved now.
+fn lever_table(box: SignalBox) -> List<Text> {
   box.frame.labels.keys().sorted().map(lever => {
     position = box.levers.position(lever)
     is_free = box.lever_refusal(Setting { lever, position: position.opposite() }) is none
