@@ -35,11 +35,14 @@ fn read_statement(edit frame: Frame, edit words: Words, line: Int) {
   if words.eat("track") { return read_track(edit frame.track, edit words) }
   if words.eat("points") { return read_points(edit frame, edit words) }
   if words.eat("signal") { return read_signal(edit frame, edit words) }
-  if not words.is_at_number() {
-    fail words.unexpected("\"lever\", \"track\", \"points\", \"signal\" or a lever's number")
+  rules = if words.eat("train") {
+    read_train_rules(frame, edit words)
+  } else if words.is_at_number() {
+    read_rules(frame, edit words)
+  } else {
+    fail words.unexpected("lever, track, points, signal, train or a lever's number")
   }
 
-  rules = read_rules(frame, edit words)
   add_locks(edit frame, edit words, rules, line)
 }
 
@@ -81,6 +84,14 @@ fn read_rules(frame: Frame, edit words: Words) -> List<Rule> {
   } else {
     fail words.unexpected("\"locks\", \"released by\" or \"holds\"")
   }
+}
+
+// train at platform holds 2 and 3 normal
+fn read_train_rules(frame: Frame, edit words: Words) -> List<Rule> {
+  words.keyword("at")
+  section = read_known_section(frame.track, edit words)
+  words.keyword("holds")
+  read_held(frame, edit words).map(((held, position)) => Rule.train_holds(section, held, position))
 }
 
 // Levers that were joined by "or" are a choice.

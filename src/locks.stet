@@ -1,4 +1,5 @@
 // Levers, and the locks between them.
+import ./trains { Trains, occupant }
 
 // A lever goes by the number on its plate.
 pub type Lever = Int where it >= 1
@@ -16,6 +17,8 @@ pub type Rule =
   // While the first lever is reversed, the second can't leave the position, or either position if
   // none is given. Unlike the other rules, this doesn't work backward.
   | holds(Lever, Lever, Position?)
+  // The same, while a train is in the section.
+  | train_holds(section: Text, Lever, Position?)
 
 // A rule, which is in force while all of its conditions are met. `line` is its line in the frame's
 // file.
@@ -52,6 +55,7 @@ pub fn Lock.levers(self) -> List<Lever> {
   in_rule: List<Lever> = match @rule {
     :locks(first, second) | :holds(first, second, _) => [first, second]
     :released_by(released, releases) => [released] + releases
+    :train_holds(_, held, _) => [held]
   }
 
   in_rule + @conditions.map(condition => condition.lever)
@@ -64,8 +68,8 @@ fn Lock.is_in_force(self, levers: Levers) -> Bool {
 // Says whether this lock stops `lever` from moving, which would take the frame from `now` to
 // `next`. A rule about how levers may stand is judged on `next`, whichever lever moves. That's what
 // makes it work in both directions, and on the levers in its conditions.
-pub fn Lock.stops(self, lever: Lever, now: Levers, next: Levers) -> Bool {
-  claim result == (is_broken(self, next) or has_hold_of(self, lever, now))
+pub fn Lock.stops(self, lever: Lever, now: Levers, next: Levers, trains: Trains) -> Bool {
+  claim result == (is_broken(self, next) or has_hold_of(self, lever, now, trains))
 
   match @rule {
     :locks(first, second) =>
@@ -75,6 +79,10 @@ pub fn Lock.stops(self, lever: Lever, now: Levers, next: Levers) -> Bool {
       and @is_in_force(next)
     :holds(holder, held, position) => held == lever
       and now.reversed.has(holder)
+      and position != now.position(lever).opposite()
+      and @is_in_force(now)
+    :train_holds(section, held, position) => held == lever
+      and occupant(trains, section) is not none
       and position != now.position(lever).opposite()
       and @is_in_force(now)
   }
@@ -96,15 +104,21 @@ pub spec fn is_broken(lock: Lock, levers: Levers) -> Bool {
     :locks(first, second) => stands(levers, first, :reversed) and stands(levers, second, :reversed)
     :released_by(released, releases) => stands(levers, released, :reversed)
       and every release in releases { stands(levers, release, :normal) }
-    :holds(_, _, _) => false
+    :holds(_, _, _) | :train_holds(_, _, _) => false
   }
 }
 
 // The lock keeps the lever where it is.
-pub spec fn has_hold_of(lock: Lock, lever: Lever, levers: Levers) -> Bool {
-  :holds(holder, held, position) = lock.rule else return false
+pub spec fn has_hold_of(lock: Lock, lever: Lever, levers: Levers, trains: Trains) -> Bool {
+  (is_holding, held, position) = match lock.rule {
+    :locks(_, _) | :released_by(_, _) => return false
+    :holds(holder, held, position) => (stands(levers, holder, :reversed), held, position)
+    :train_holds(section, held, position) =>
+      (any _, train in trains { train.section == section }, held, position)
+  }
+
   held == lever
     and meets_conditions(lock, levers)
-    and stands(levers, holder, :reversed)
+    and is_holding
     and (if position is some(only) { stands(levers, lever, only) } else { true })
 }

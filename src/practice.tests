@@ -86,3 +86,21 @@ test "show says where the trains are" {
   expect last_answer(branch, "{goods_arrives}, turn goods, show")[2..]
     == ["goods is at approach, heading up."]
 }
+
+test "a refusal names the train that holds the lever" {
+  frame = branch + "\ntrain at main holds 1 normal when 2 normal\ntrain at stem holds 2"
+  expect last_answer(frame, "place goods at main heading down, pull 1")[..2] == [
+    "Can't pull 1 (Home):",
+    "  \"train at main holds 1 normal when 2 normal\" (line 8): "
+      + "goods is at main, and 2 (Yard points) is normal.",
+  ]
+  expect last_answer(frame, "place goods at stem heading down, pull 2")[..3] == [
+    "Can't pull 2 (Yard points):",
+    "  \"train at stem holds 2\" (line 9): goods is at stem.",
+    "  goods is standing on the points at stem.",
+  ]
+  expect last_answer(
+    frame,
+    "place goods at main heading down, pull 2, pull 1, replace 2, replace 1",
+  ) == ["Replaced 1 (Home)."]
+}

@@ -2,7 +2,7 @@
 import ./frame { Frame }
 import ./locks { Lever, Levers, Lock, Setting, has_hold_of, is_broken, meets_conditions, stands }
 import ./track { is_cleared, rails_join }
-import ./trains { Train, Trains, occupant }
+import ./trains { Heading, Train, Trains, occupant }
 
 pub type SignalBox {
   pub readonly frame: Frozen<Frame>,
@@ -16,7 +16,10 @@ pub type SignalBox {
     every other_name, other in @trains { name == other_name or train.section != other.section }
   }
 
-pub type LeverRefusal = no_such_lever | already_there | held(List<Lock>)
+pub type LeverRefusal =
+  | no_such_lever
+  | already_there
+  | held(locks: List<Lock>, trains_on_points: List<Text>)
 
 pub type TrainRefusal =
   | no_such_train
@@ -33,7 +36,12 @@ pub fn SignalBox.new(take frame: Frame) -> SignalBox {
 
 // Moving the lever would break the lock, or the lock has hold of it.
 spec fn really_holds(box: SignalBox, lock: Lock, lever: Lever) -> Bool {
-  is_broken(lock, box.levers.with_moved(lever)) or has_hold_of(lock, lever, box.levers)
+  is_broken(lock, box.levers.with_moved(lever)) or has_hold_of(lock, lever, box.levers, box.trains)
+}
+
+spec fn stands_on_points(box: SignalBox, train: Train, lever: Lever) -> Bool {
+  (box.frame.track.up_ends.get(train.section) is some(:points(up)) and up.lever == lever)
+    or (box.frame.track.down_ends.get(train.section) is some(:points(down)) and down.lever == lever)
 }
 
 // Returns why the lever can't be moved to that position, or none if it can.
@@ -42,27 +50,36 @@ pub fn SignalBox.lever_refusal(self, move: Setting) -> LeverRefusal? {
   claim (result is none)
     == (@frame.labels.has(move.lever)
       and not stands(@levers, move.lever, move.position)
-      and every lock in @frame.locks { not really_holds(self, lock, move.lever) })
+      and (every lock in @frame.locks { not really_holds(self, lock, move.lever) })
+      and (every _, train in @trains { not stands_on_points(self, train, move.lever) }))
 
   // A refusal's reason is true.
   claim match result {
     none => true
     some(:no_such_lever) => not @frame.labels.has(move.lever)
     some(:already_there) => stands(@levers, move.lever, move.position)
-    some(:held(named)) => not named.is_empty()
+    some(:held(named, standing)) => named.size + standing.size > 0
       and (every lock in named {
         @frame.locks.has(lock) and really_holds(self, lock, move.lever)
       })
       and (every lock in @frame.locks {
         if really_holds(self, lock, move.lever) { named.has(lock) }
       })
+      and (every name in standing {
+        @trains.get(name) is some(train) and stands_on_points(self, train, move.lever)
+      })
   }
 
   if not @frame.labels.has(move.lever) { return :no_such_lever }
   if @levers.position(move.lever) == move.position { return :already_there }
   next = @levers.with_moved(move.lever)
-  holding = @frame.locks.filter(lock => lock.stops(move.lever, @levers, next))
-  if holding.is_empty() { none } else { :held(holding) }
+  holding = @frame.locks.filter(lock => lock.stops(move.lever, @levers, next, @trains))
+  var on_points = List<Text>()
+  for name, train in @trains {
+    if @frame.track.has_points(train.section, move.lever) { on_points.push(name) }
+  }
+
+  if holding.is_empty() and on_points.is_empty() { none } else { :held(holding, on_points) }
 }
 
 pub fn SignalBox.move_lever(edit self, move: Setting) {
@@ -77,6 +94,15 @@ pub fn SignalBox.move_lever(edit self, move: Setting) {
 
   claim identical(self, SignalBox { ..old self, levers: @levers })
 
+  // Points never move under a train.
+  claim every _, train in @trains {
+    every heading: Heading {
+      if @frame.track.end(train.section, heading) is :points(points) {
+        points.lie(@levers) == points.lie(old @levers)
+      }
+    }
+  }
+
   if @lever_refusal(move) is some(refusal) { fail refusal }
   @levers = @levers.with_moved(move.lever)
 }
@@ -88,7 +114,9 @@ pub proof fn mutual_lock_works_both_ways(box: SignalBox, lock: Lock, pulled: Lev
   require meets_conditions(lock, box.levers)
   require every condition in lock.conditions { condition.lever != other }
   require stands(box.levers, pulled, :reversed)
-  claim box.lever_refusal(Setting { lever: other, position: :reversed }) is not none
+  claim if box.levers.with_moved(other) returns _ {
+    box.lever_refusal(Setting { lever: other, position: :reversed }) is not none
+  }
 }
 
 // Only the named train is any different.

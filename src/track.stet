@@ -54,6 +54,12 @@ pub fn Track.has_end(self, section: Str, heading: Heading) -> Bool {
   if heading is :up { @up_ends.has(section) } else { @down_ends.has(section) }
 }
 
+// Says whether the lever works points at either end of the section.
+pub fn Track.has_points(self, section: Str, lever: Lever) -> Bool {
+  (@end(section, :up) is :points(up) and up.lever == lever)
+    or (@end(section, :down) is :points(down) and down.lever == lever)
+}
+
 pub fn Points.lie(self, levers: Levers) -> Str {
   claim result == if stands(levers, @lever, :reversed) { @reversed } else { @normal }
 

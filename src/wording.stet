@@ -2,6 +2,7 @@
 import ./frame { Frame }
 import ./locks { Lever, Lock, Position, Setting }
 import ./signal_box { LeverRefusal, SignalBox, TrainRefusal }
+import ./trains { occupant }
 
 fn lever_name(frame: Frame, lever: Lever) -> Text {
   if frame.labels.get(lever) is some(label) and not label.is_empty() {
@@ -26,6 +27,7 @@ pub fn lock_text(lock: Lock) -> Text {
     :released_by(released, releases) =>
       "{released} released by {releases.map(release => "{release}").join(" or ")}"
     :holds(holder, held, position) => "{holder} holds {held_text(held, position)}"
+    :train_holds(section, held, position) => "train at {section} holds {held_text(held, position)}"
   }
 
   if lock.conditions.is_empty() { return rule }
@@ -33,9 +35,17 @@ pub fn lock_text(lock: Lock) -> Text {
   "{rule} when {conditions.join(" and ")}"
 }
 
-// Quotes the lock, and says how its other levers stand.
+// Quotes the lock, and says how its train and its other levers stand.
 fn lock_reason(box: SignalBox, lock: Lock, lever: Lever) -> Text {
-  facts = lock.levers().filter(other => other != lever).map(other => lever_state(box, other))
+  var facts = List<Text>()
+  if lock.rule is :train_holds(section, _, _) and occupant(box.trains, section) is some(train) {
+    facts.push("{train} is at {section}")
+  }
+
+  for other in lock.levers() {
+    if other != lever { facts.push(lever_state(box, other)) }
+  }
+
   "\"{lock_text(lock)}\" (line {lock.line}): {facts.join(", and ")}."
 }
 
@@ -50,7 +60,11 @@ pub fn lever_refused(box: SignalBox, move: Setting, refusal: LeverRefusal) -> Li
   match refusal {
     :no_such_lever => ["{heading}: there's no such lever."]
     :already_there => ["{heading}: it's already {move.position.name}."]
-    :held(holding) => ["{heading}:"] + holding.map(lock => "  {lock_reason(box, lock, move.lever)}")
+    :held(holding, on_points) => ["{heading}:"]
+      + holding.map(lock => "  {lock_reason(box, lock, move.lever)}")
+      + on_points.map(
+        train => "  {train} is standing on the points at {box.trains[train].section}."
+      )
   }
 }
 
