@@ -1,4 +1,5 @@
 // What a trainee types.
+import ./hints { Move }
 import ./locks { Setting }
 import ./trains { Train }
 import ./words { Words, without_comment }
@@ -56,13 +57,16 @@ fn read_placing(edit words: Words) -> Command {
   :place(name, Train { section, heading: words.heading() })
 }
 
-pub fn lever_command(move: Setting) -> Text {
-  match move.position {
-    :reversed => "pull {move.lever}"
-    :normal => "replace {move.lever}"
+// Writes the move as the trainee would type it.
+pub fn move_text(move: Move) -> Text {
+  match move {
+    :lever(Setting { lever, position: :reversed }) => "pull {lever}"
+    :lever(Setting { lever, position: :normal }) => "replace {lever}"
+    :advance(name) => "advance {name}"
+    :turn(name) => "turn {name}"
   }
 }
 
 test "a lever's move reads back as it's written" (move: Setting) {
-  expect parse_line("{lever_command(move)}, show  # a comment") == [:lever(move), :show]
+  expect parse_line("{move_text(:lever(move))}, show  # a comment") == [:lever(move), :show]
 }

@@ -1,6 +1,7 @@
 // A trainee's turn in the box: it carries out commands, and answers each in words.
 import ./commands { Command }
 import ./frame { Frame }
+import ./hints
 import ./locks { Setting }
 import ./signal_box { SignalBox, TrainRefusal }
 import ./wording
@@ -25,7 +26,9 @@ pub fn Practice.answer(edit self, command: Command) -> List<Text> {
 fn Practice.move_lever(edit self, move: Setting) -> List<Text> {
   @box.move_lever(move) catch refusal {
     @has_refused = true
-    return wording.lever_refused(@box, move, refusal)
+    var lines = wording.lever_refused(@box, move, refusal)
+    if refusal is :held(_, _) { lines.push(wording.hint_text(hints.find(@box, move))) }
+    return lines
   }
 
   [wording.lever_moved(@box.frame, move)]

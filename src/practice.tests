@@ -22,9 +22,13 @@ test "a refusal quotes every lock that holds the lever, and says how its other l
     "Can't pull 1 (Home):",
     "  \"1 locks 2 when 4 normal\" (line 5): 2 (Points) is reversed, and 4 is normal.",
     "  \"1 released by 3 or 4\" (line 6): 3 (Bolt) is normal, and 4 is normal.",
+    "  To free it: pull 4",
   ]
-  expect last_answer(junction, "pull 3, pull 2")
-    == ["Can't pull 2 (Points):", "  \"3 holds 2 normal\" (line 7): 3 (Bolt) is reversed."]
+  expect last_answer(junction, "pull 3, pull 2") == [
+    "Can't pull 2 (Points):",
+    "  \"3 holds 2 normal\" (line 7): 3 (Bolt) is reversed.",
+    "  To free it: replace 3",
+  ]
   expect last_answer(junction, "replace 4") == ["Can't replace 4: it's already normal."]
 }
 
@@ -89,15 +93,17 @@ test "show says where the trains are" {
 
 test "a refusal names the train that holds the lever" {
   frame = branch + "\ntrain at main holds 1 normal when 2 normal\ntrain at stem holds 2"
-  expect last_answer(frame, "place goods at main heading down, pull 1")[..2] == [
+  expect last_answer(frame, "place goods at main heading down, pull 1") == [
     "Can't pull 1 (Home):",
     "  \"train at main holds 1 normal when 2 normal\" (line 8): "
       + "goods is at main, and 2 (Yard points) is normal.",
+    "  To free it: pull 2",
   ]
-  expect last_answer(frame, "place goods at stem heading down, pull 2")[..3] == [
+  expect last_answer(frame, "place goods at stem heading down, pull 2") == [
     "Can't pull 2 (Yard points):",
     "  \"train at stem holds 2\" (line 9): goods is at stem.",
     "  goods is standing on the points at stem.",
+    "  To free it: advance goods",
   ]
   expect last_answer(
     frame,

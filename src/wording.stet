@@ -1,5 +1,7 @@
 // Puts moves, refusals and the state of the box into words.
+import ./commands
 import ./frame { Frame }
+import ./hints { Hint }
 import ./locks { Lever, Lock, Position, Setting }
 import ./signal_box { LeverRefusal, SignalBox, TrainRefusal }
 import ./trains { occupant }
@@ -65,6 +67,14 @@ pub fn lever_refused(box: SignalBox, move: Setting, refusal: LeverRefusal) -> Li
       + on_points.map(
         train => "  {train} is standing on the points at {box.trains[train].section}."
       )
+  }
+}
+
+pub fn hint_text(hint: Hint) -> Text {
+  match hint {
+    :moves(moves) => "  To free it: {moves.map(commands.move_text).join(", ")}"
+    :impossible => "  No sequence of moves can free it."
+    :not_found => "  A brief search found no way to free it."
   }
 }
 
