@@ -1,14 +1,24 @@
 // Searches briefly for moves that would free a lever.
 import ./locks { Lever, Setting }
-import ./signal_box { SignalBox }
-import ./trains { Train }
+import ./signal_box { LeverRefusal, SignalBox, TrainRefusal }
+import ./trains { Train, occupant }
 
 // The moves that a search may make. Placing a train never frees a lever.
 pub type Move = lever(Setting) | advance(name: Text) | turn(name: Text)
 
 pub type Hint = moves(List<Move>) | impossible | not_found
 
-// How many moves a search tries before it gives up.
+// These are tried in order, until one of them has an answer.
+type Strategy =
+  // Only makes moves that bear on what's in the way, and finds the shortest sequence of those.
+  | direct
+  // Makes every move, so it also finds a detour, or that there's no way. It can't see far.
+  | exhaustive
+  // Like `direct`, but presses on wherever the least is left in the way, so it finds long
+  // sequences.
+  | greedy
+
+// How many moves each strategy tries before it gives up.
 const brief = 30_000
 
 // `goal` is a move that the box has refused.
@@ -16,12 +26,18 @@ pub fn find(box: SignalBox, goal: Setting, max_tries: Int = brief) -> Hint {
   // A suggestion is legal at every step, and frees the lever.
   claim if result is :moves(moves) { frees(box, moves, goal) }
 
-  hint = search(box, goal, max_tries)
-  if hint is :moves(moves) and not frees(box, moves, goal) {
-    panic("the search only makes moves that the box allows")
+  for strategy in Strategy.all {
+    match search(box, goal, strategy, max_tries) {
+      :found(moves) => {
+        if not frees(box, moves, goal) { panic("a search only makes moves that the box allows") }
+        return :moves(moves)
+      }
+      :out_of_moves if strategy is :exhaustive => return :impossible
+      :out_of_moves | :out_of_tries => {}
+    }
   }
 
-  hint
+  :not_found
 }
 
 // Says whether the box would allow each of the moves in turn, and then the goal.
@@ -42,27 +58,95 @@ fn make(edit box: SignalBox, move: Move) {
   }
 }
 
-// A state that the search has reached, and how it got there.
-data Node { box: SignalBox, path: List<Move> }
+type Outcome = found(List<Move>) | out_of_moves | out_of_tries
 
-// Tries every move, breadth first, so that running out of states means that there's no way.
-fn search(start: SignalBox, goal: Setting, max_tries: Int) -> Hint {
-  var waiting = Deque<Node>(), seen = Set.of([state_key(start)]), tries = 0
-  waiting.push_back(Node { box: start, path: [] })
-  while waiting.pop_front() is some(node) {
-    if tries >= max_tries { return :not_found }
-    for move in every_move(node.box) {
-      tries += 1
-      var box = copy node.box
-      make(edit box, move) catch _ { continue }
+// A state that the search has reached, and how it got there. The lowest rank is taken up first, and
+// ties go to the state that was reached first.
+data Node { box: SignalBox, path: List<Move>, rank: (Int, Int) }
+
+fn comes_first(a: Node, b: Node) -> Bool { a.rank < b.rank }
+
+fn search(start: SignalBox, goal: Setting, strategy: Strategy, max_tries: Int) -> Outcome {
+  var waiting = Heap<Node>(), seen = Set.of([state_key(start)]), tries = 0
+  waiting.push(Node { box: start, path: [], rank: (0, 0) }, comes_first)
+  while waiting.pop(comes_first) is some(node) {
+    if tries >= max_tries { return :out_of_tries }
+    step = take_step(node.box, goal, strategy)
+    tries += step.tries
+
+    // Each move that was wanted counts double, so that progress outweighs the move that made it.
+    cost = node.path.size + if strategy is :greedy { 2 * step.tries } else { 0 }
+    for (move, box) in take step.reached {
       if not seen.put(state_key(box)) { continue }
       path = node.path + [move]
-      if box.lever_refusal(goal) is none { return :moves(path) }
-      waiting.push_back(Node { box, path })
+      if box.lever_refusal(goal) is none { return :found(path) }
+      waiting.push(Node { box, path, rank: (cost, seen.size) }, comes_first)
     }
   }
 
-  :impossible
+  :out_of_moves
+}
+
+// The moves that the box allowed, each with the state that it led to, and how many were tried.
+data Step { reached: List<(Move, SignalBox)>, tries: Int }
+
+// Tries the goal, then whatever would lift its refusal, then whatever would lift theirs, and so on.
+fn take_step(from: SignalBox, goal: Setting, strategy: Strategy) -> Step {
+  var wanted = Set.of([Move.lever(goal)])
+  if strategy is :exhaustive { wanted.extend(every_move(from)) }
+  var reached = List<(Move, SignalBox)>(), tries = 0
+  while tries < wanted.size {
+    move = copy wanted.key_at(tries)
+    tries += 1
+    var box = copy from
+    make(edit box, move) catch refusal {
+      wanted.extend(match (move, refusal) {
+        (:lever(setting), LeverRefusal(why)) => lever_remedies(from, setting.lever, why)
+        (:advance(name), TrainRefusal(why)) => train_remedies(from, name, why, strategy)
+        else => []
+      })
+
+      continue
+    }
+
+    reached.push((move, box))
+  }
+
+  Step { reached, tries }
+}
+
+fn lever_remedies(box: SignalBox, lever: Lever, refusal: LeverRefusal) -> List<Move> {
+  :held(holding, on_points) = refusal else return []
+  var moves = on_points.map(name => Move.advance(name))
+  for lock in holding {
+    if lock.rule is :train_holds(section, _, _) and occupant(box.trains, section) is some(name) {
+      moves.push(:advance(name))
+    }
+
+    for other in lock.levers() {
+      if other != lever { moves.push(throw_over(box, other)) }
+    }
+  }
+
+  moves
+}
+
+fn train_remedies(
+  box: SignalBox,
+  name: Str,
+  refusal: TrainRefusal,
+  strategy: Strategy,
+) -> List<Move> {
+  onward: List<Move> = match refusal {
+    :signals_at_danger(levers) => levers.map(lever => throw_over(box, lever))
+    :points_against(lever) => [throw_over(box, lever)]
+    :occupied(_, other) => [:advance(other)]
+    :buffers => return [:turn(name)]
+    :no_such_train | :name_in_use | :no_such_section(_) => return []
+  }
+
+  // A signaller would rather send a train on than back, so that's only tried as a last resort.
+  if strategy is :greedy { onward + [Move.turn(name)] } else { onward }
 }
 
 // The trains are always in the order that they were placed in, but the levers need sorting.

@@ -44,3 +44,40 @@ test "the final check rejects an illegal step, and moves that don't free the lev
   expect not frees(box, [:lever(pull(3))], pull(1))
   expect not frees(box, [:advance("ghost"), :lever(pull(3)), :lever(pull(2))], pull(1))
 }
+
+test "a train is signalled on its way, though turning it back would be quicker" {
+  var box = box_of(3, """
+    track outside to a to b to outside
+    signal 2 stops down trains at a
+    2 released by 3
+    train at a holds 1
+    """)
+  box.place("goods", Train { section: "a", heading: :down })
+  expect find(box, pull(1)) == :moves([:lever(pull(3)), :lever(pull(2)), :advance("goods")])
+}
+
+test "a detour is found, through a lever that isn't in the way at first" {
+  // 3 is only in the way once 2 is reversed, and then 2 holds it.
+  var box = box_of(4, """
+    1 released by 2
+    1 locks 3 when 2 reversed
+    2 holds 3
+    """)
+  box.move_lever(pull(3))
+  expect search(box, pull(1), :direct, brief) == :out_of_moves
+  expect find(box, pull(1)) == :moves([:lever(put_back(3)), :lever(pull(2))])
+}
+
+test "a long chain of releases is followed through a large frame" {
+  chain = List.filled_by(40, i => "{i + 1} released by {i + 2}\n").join("")
+  expect find(box_of(180, chain), pull(1))
+    == :moves(List.filled_by(40, i => Move.lever(pull(41 - i))))
+}
+
+test "a long route is set, though its moves could be made in a great many orders" {
+  // Each of 15 sets of points has to be unbolted, moved and bolted again.
+  route = List.filled_by(15, i => "1 released by {10 + i} and {30 + i}\n{30 + i} holds {10 + i}\n")
+  var box = box_of(60, route.join(""))
+  for bolt in 30..45 { box.move_lever(pull(bolt)) }
+  expect find(box, pull(1)) is :moves(moves) and moves.size == 45
+}

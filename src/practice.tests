@@ -97,7 +97,7 @@ test "a refusal names the train that holds the lever" {
     "Can't pull 1 (Home):",
     "  \"train at main holds 1 normal when 2 normal\" (line 8): "
       + "goods is at main, and 2 (Yard points) is normal.",
-    "  To free it: pull 2",
+    "  To free it: advance goods",
   ]
   expect last_answer(frame, "place goods at stem heading down, pull 2") == [
     "Can't pull 2 (Yard points):",
