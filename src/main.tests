@@ -78,3 +78,14 @@ test "a reader that goes away ends the tool with 141" with scenarios {
     expect process.wait_for_exit(1m) == 141
   })
 }
+
+const ashcombe: [u8] = embed "../examples/ashcombe.frame"
+const crossing: [u8] = embed "../examples/crossing.moves"
+const crossing_output: [u8] = embed "../examples/crossing.out"
+
+test "two trains cross at Ashcombe" with scenarios {
+  scenarios.run(main, autostart: false, files: [("box", ashcombe), ("moves", crossing)], () => {
+    expect run_command("box moves")
+      == CommandResult { exit_code: 1, stdout: crossing_output.utf8_lossy() }
+  })
+}
