@@ -14,3 +14,20 @@
 4. Trains follow the points as they actually lie, and points never move under a train.
 5. A train never passes a signal at danger, or runs into another train.
 6. A suggested sequence is legal at every step, and frees the lever.
+
+## Other rules
+- Keywords may be in capitals, but the names of trains and sections have to match exactly.
+- A frame with mistakes runs no moves, and the first mistake on each of its lines is reported. Ends
+  that lead nowhere are reported once there are no other mistakes.
+- A lock can't name the same lever twice, even in its conditions.
+- Since track has one down direction, it can form a circle, but not a triangle or a reversing loop.
+- A line of moves with a mistake is skipped whole, and practice goes on. A refusal doesn't stop the
+  moves after it, even on the same line.
+- Moving a lever that doesn't exist, or to where it already is, is a refusal that names no lock.
+- A train fills one section, and may be placed in any empty one, whatever the signals show.
+- A signal stays off after a train has passed it, until its lever is replaced.
+- `run` only counts as refused if the train can't move at all. On a circle it stops after one lap.
+- Only a lever's refusal comes with a suggestion. It's short, but not always the shortest: it prefers
+  moves that bear on what's in the way, and sending a train on to turning it back.
+- The search gives up after about 90,000 trial moves, which is about a second on a frame of 180 levers.
+  It only says that nothing can free a lever if it has tried every state that can be reached.
