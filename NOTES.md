@@ -21,6 +21,7 @@
   that lead nowhere are reported once there are no other mistakes.
 - A lock can't name the same lever twice, even in its conditions.
 - Since track has one down direction, it can form a circle, but not a triangle or a reversing loop.
+- Lines of track and points may come in any order. Two tracks may only meet where some line puts points.
 - A line of moves with a mistake is skipped whole, and practice goes on. A refusal doesn't stop the
   moves after it, even on the same line.
 - Moving a lever that doesn't exist, or to where it already is, is a refusal that names no lock.

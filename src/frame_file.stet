@@ -14,15 +14,22 @@ pub data BadFrame { mistakes: List<LineMistake> }
 pub fn parse(text: Str) -> Frame {
   var frame = Frame {}, mistakes = List<LineMistake>()
   var section_lines = List<Int>()  // The line that first names each section.
+  var disputed = List<Join>(), disputed_lines = List<Int>()
   for index, line in text.trim_prefix("\u{feff}").lines() {
     var words = Words(without_comment(line))
     if words.is_empty() { continue }
-    read_statement(edit frame, edit words, index + 1) catch mistake {
+    read_statement(edit frame, edit disputed, edit words, index + 1) catch mistake {
       mistakes.push(LineMistake { line: index + 1, message: mistake.message })
     }
 
     section_lines.grow_to(frame.track.sections.size, index + 1)
+    disputed_lines.grow_to(disputed.size, index + 1)
   }
+
+  // A disputed join was read before any other mistake on its line, so it goes first.
+  mistakes = unsettled_joins(frame.track, disputed, disputed_lines) + mistakes
+  mistakes.sort_by(mistake => mistake.line)
+  mistakes.dedup_by(mistake => mistake.line)
 
   // A line with a mistake leaves loose ends, which would only distract from it.
   if mistakes.is_empty() { mistakes = loose_ends(frame.track, section_lines) }
@@ -30,10 +37,13 @@ pub fn parse(text: Str) -> Frame {
   frame
 }
 
-fn read_statement(edit frame: Frame, edit words: Words, line: Int) {
+fn read_statement(edit frame: Frame, edit disputed: List<Join>, edit words: Words, line: Int) {
   if words.eat("lever") { return read_lever(edit frame, edit words) }
-  if words.eat("track") { return read_track(edit frame.track, edit words) }
-  if words.eat("points") { return read_points(edit frame, edit words) }
+  if words.eat("track") {
+    return read_track(edit frame.track, edit disputed, edit words)
+  }
+
+  if words.eat("points") { return read_points(edit frame, edit disputed, edit words) }
   if words.eat("signal") { return read_signal(edit frame, edit words) }
   rules = if words.eat("train") {
     read_train_rules(frame, edit words)

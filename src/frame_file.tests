@@ -85,6 +85,35 @@ test "a crossover is two sets of points on one lever, in either order" {
   expect track.end("y", :up) == :points(Points { lever: 1, normal: "x", reversed: "a" })
 }
 
+test "a scissors crossover is four sets of points, in any order" {
+  var unused: List<Text> = [
+    "points 1 a to b or y",
+    "points 1 x or a to y",
+    "points 2 x to y or b",
+    "points 2 a or x to b",
+  ]
+  var text = "track outside to a\ntrack outside to x\ntrack b to outside\ntrack y to outside\n"
+  while not unused.is_empty() { text.add(unused.remove(each(0..unused.size)) + "\n") }
+  track = parse(four_levers + text).track
+  expect track.end("a", :down) == :points(Points { lever: 1, normal: "b", reversed: "y" })
+  expect track.end("y", :up) == :points(Points { lever: 1, normal: "x", reversed: "a" })
+  expect track.end("x", :down) == :points(Points { lever: 2, normal: "y", reversed: "b" })
+  expect track.end("b", :up) == :points(Points { lever: 2, normal: "a", reversed: "x" })
+}
+
+test "two tracks that meet without points are the first mistake on the second one's line" {
+  expect parse("track a to c\nlever\ntrack b to c to\nlever") fails BadFrame {
+    mistakes: [
+      LineMistake { line: 2, .. },
+      LineMistake { line: 3, message: "the up end of c already leads somewhere else" },
+      LineMistake { line: 4, .. },
+    ],
+  }
+
+  expect mistake_in("track a to c\ntrack b to c\npoints 1 a or d to c")
+    == "the up end of c already leads somewhere else"
+}
+
 test "a mistake in the track is explained" {
   expect mistake_in("track a") == "expected \"to\", but the line ends"
   expect mistake_in("track a to a") == "a can't lead to itself"

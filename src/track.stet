@@ -28,7 +28,7 @@ pub fn Track.end(self, section: Str, heading: Heading) -> End {
   }
 }
 
-pub data EndInUse { section: Text, heading: Heading }
+pub data EndInUse {}
 
 // Says what's at one end of a section, which is added if it's new. Both halves of a crossover name
 // the same stretch of track, so an end may be given again if the two accounts agree.
@@ -37,13 +37,13 @@ pub fn Track.set_end(edit self, section: Str, heading: Heading, take end: End) {
   edit ends = if heading is :up { @up_ends } else { @down_ends }
   if ends.get(section) is some(earlier) {
     if earlier.includes(end) { return }
-    if not end.includes(earlier) { fail EndInUse { section, heading } }
+    if not end.includes(earlier) { fail EndInUse {} }
   }
 
   ends[section] = end
 }
 
-fn End.includes(self, other: End) -> Bool {
+pub fn End.includes(self, other: End) -> Bool {
   match (self, other) {
     (:points(points), :plain(leg)) => leg == points.normal or leg == points.reversed
     else => self == other

@@ -3,8 +3,12 @@ part of frame_file
 
 const reserved_words: List<Text> = ["to", "or", "outside", "buffers"]
 
+// A line's word that one end of `section` leads to `next`. It's disputed if that end already leads
+// somewhere else, and settled if a later line puts points there that lead to both.
+data Join { section: Text, heading: Heading, next: Text }
+
 // track outside to approach to platform to buffers
-fn read_track(edit track: Track, edit words: Words) {
+fn read_track(edit track: Track, edit disputed: List<Join>, edit words: Words) {
   up_edge = read_edge(edit words)
   if up_edge is not none { words.keyword("to") }
   var section = read_section(edit words)
@@ -21,8 +25,8 @@ fn read_track(edit track: Track, edit words: Words) {
     }
 
     next = read_section(edit words)
-    set_end(edit track, section, :down, :plain(next))
-    set_end(edit track, next, :up, :plain(section))
+    add_join(edit track, edit disputed, Join { section, heading: :down, next })
+    add_join(edit track, edit disputed, Join { section: next, heading: :up, next: section })
     if words.is_empty() { return }
     section = next
   }
@@ -34,7 +38,7 @@ fn read_edge(edit words: Words) -> End? {
 
 // points 2 west to main or loop
 // points 5 main or loop to east
-fn read_points(edit frame: Frame, edit words: Words) {
+fn read_points(edit frame: Frame, edit disputed: List<Join>, edit words: Words) {
   lever = read_known_lever(frame, edit words)
   up_side = read_sections(edit words)
   words.keyword("to")
@@ -51,8 +55,9 @@ fn read_points(edit frame: Frame, edit words: Words) {
   }
 
   set_end(edit frame.track, toe, facing, :points(Points { lever, normal, reversed }))
-  set_end(edit frame.track, normal, facing.opposite(), :plain(toe))
-  set_end(edit frame.track, reversed, facing.opposite(), :plain(toe))
+  heading = facing.opposite()
+  add_join(edit frame.track, edit disputed, Join { section: normal, heading, next: toe })
+  add_join(edit frame.track, edit disputed, Join { section: reversed, heading, next: toe })
 }
 
 // signal 1 stops down trains at approach
@@ -86,16 +91,33 @@ fn read_known_section(track: Track, edit words: Words) -> Text {
   section
 }
 
+fn end_in_use(section: Str, heading: Heading) -> Text {
+  "the {heading.name} end of {section} already leads somewhere else"
+}
+
 fn set_end(edit track: Track, section: Str, heading: Heading, take end: End) {
-  if end is :plain(next) and next == section {
-    fail Mistake { message: "{section} can't lead to itself" }
+  track.set_end(section, heading, end) catch _ {
+    fail Mistake { message: end_in_use(section, heading) }
+  }
+}
+
+fn add_join(edit track: Track, edit disputed: List<Join>, take join: Join) {
+  if join.next == join.section {
+    fail Mistake { message: "{join.section} can't lead to itself" }
   }
 
-  track.set_end(section, heading, end) catch used {
-    fail Mistake {
-      message: "the {used.heading.name} end of {used.section} already leads somewhere else",
-    }
+  track.set_end(join.section, join.heading, :plain(join.next)) catch _ { disputed.push(join) }
+}
+
+fn unsettled_joins(track: Track, disputed: [Join], lines: [Int]) -> List<LineMistake> {
+  var mistakes = List<LineMistake>()
+  for index, join in disputed {
+    if track.end(join.section, join.heading).includes(:plain(join.next)) { continue }
+    message = end_in_use(join.section, join.heading)
+    mistakes.push(LineMistake { line: lines[index], message })
   }
+
+  mistakes
 }
 
 // Every end has to be accounted for, so that a misspelled section isn't taken for a new siding.
