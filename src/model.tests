@@ -1,12 +1,13 @@
 // Plays generated frames and moves on the program and on a plain model of README.md's rules. The
 // model shares no code with the program, and sees only the text that goes in and comes out.
-import random
+import random { Rng }
 import ./commands
 import ./frame_file
+import ./model_track {
+  Fork, Layout, Number, Place, Railway, heading_word, random_number, random_place,
+}
 import ./practice { Practice }
 
-type Number = Int where 1 <= it <= 5
-type Place = a | b | c | x | y
 type Name = goods | pilot
 type Kind = locks | released_by | released_by_either | holds | train_holds
 
@@ -59,22 +60,8 @@ fn Line.text(self) -> Text {
   "{rule} when {n[3]} {position_word(@condition_is_reversed)}"
 }
 
-// Two lines side by side, with a crossover from b to y. These take up 12 lines of the file.
-const layout = """
-  lever 1\nlever 2\nlever 3\nlever 4\nlever 5
-  track outside to a to b
-  points 1 b to c or y
-  points 1 x or b to y
-  track c to outside
-  track buffers to x
-  track y to buffers
-  signal 2 stops down trains at a
-  """
-
-// The same layout, as pairs of sections that are joined in the down direction.
-fn joins(is_crossover_reversed: Bool) -> List<(Place, Place)> {
-  if is_crossover_reversed { [(:a, :b), (:b, :y)] } else { [(:a, :b), (:b, :c), (:x, :y)] }
-}
+// All that the frame's file says. The locking comes after the railway's lines.
+data World { railway: Railway, lines: List<Line> }
 
 data Model {
   is_reversed: [Bool; 6] = [false; 6],
@@ -82,8 +69,8 @@ data Model {
   trains: [(Place, Bool)?; 2] = [none, none],
 }
 
-fn Model.is_occupied(self, place: Place) -> Bool {
-  @trains.any(train => train is some((at, _)) and at == place)
+fn Model.train_at(self, place: Place) -> Name? {
+  Name.all.first_where(name => @trains[Int(name)] is some((at, _)) and at == place)
 }
 
 // Works through the cases, as a locking table is read, without trying the move.
@@ -102,45 +89,84 @@ fn Model.is_held(self, line: Line, lever: Int) -> Bool {
       or (is_met and on[n[0]] and pulled == [lever])
       or (would_be_met and on[n[0]] and pulled.is_empty())
     :holds => is_met and is_caught and on[n[0]]
-    :train_holds => is_met and is_caught and @is_occupied(line.place)
+    :train_holds => is_met and is_caught and @train_at(line.place) is not none
   }
 }
 
-// Returns none if the action is refused.
-fn Model.after(self, lines: [Line], action: Action) -> Model? {
+// Returns a line for each train that stands on points which the lever works.
+fn Model.on_points(self, railway: Railway, lever: Int) -> List<Text> {
+  Name.all.filter_map(name => {
+    (at, _) = try @trains[Int(name)]
+    forks = railway.forks[Int(at)]
+    if not forks.any(fork => fork.ways.size == 2 and fork.points_lever == lever) { return none }
+    "  {name.name} is standing on the points at {at.name}."
+  })
+}
+
+// Why a move can't be made, in the program's words if it's a train's.
+data Refused { reason: Text }
+
+fn Model.way_out(self, fork: Fork) -> Place? {
+  if @is_reversed[fork.points_lever] { fork.ways.last() } else { fork.ways.first() }
+}
+
+fn Model.train(self, name: Name) -> (Place, Bool) {
+  @trains[Int(name)] else fail Refused { reason: "there's no such train" }
+}
+
+fn Model.check_empty(self, place: Place) {
+  if @train_at(place) is some(name) { fail Refused { reason: "{name.name} is at {place.name}" } }
+}
+
+// Returns where the train would be after one advance.
+fn Model.advanced(self, railway: Railway, name: Name) -> (Place, Bool)? {
+  (at, is_down) = @train(name)
+  ahead = railway.fork(at, is_down)
+  if not ahead.signals.is_empty() and not ahead.signals.any(lever => @is_reversed[lever]) {
+    levers = ahead.signals.map(lever => "{lever}").join(" and ")
+    subject = if ahead.signals.size == 1 { "signal {levers} is" } else { "signals {levers} are" }
+    fail Refused { reason: "{subject} at danger" }
+  }
+
+  if ahead.ways.is_empty() and ahead.is_exit { return none }
+  to = @way_out(ahead) else fail Refused { reason: "it's at the buffers" }
+  behind = railway.fork(to, not is_down)
+  if @way_out(behind) != at {
+    fail Refused { reason: "points {behind.points_lever} are set against it" }
+  }
+
+  @check_empty(to)
+  (to, is_down)
+}
+
+fn Model.after(self, world: World, action: Action) -> Model {
   var next = self
   match action {
     :throw_over(lever) => {
-      if lines.any(line => @is_held(line, lever)) { return none }
-      if lever == 1 and (@is_occupied(:b) or @is_occupied(:y)) { return none }
+      is_held = world.lines.any(line => @is_held(line, lever))
+      if is_held or not @on_points(world.railway, lever).is_empty() { fail Refused { reason: "" } }
       next.is_reversed[lever] = not @is_reversed[lever]
     }
     :place(name, place, is_down) => {
-      if @trains[Int(name)] is not none or @is_occupied(place) { return none }
+      if @trains[Int(name)] is not none {
+        fail Refused { reason: "there's already a train with that name" }
+      }
+
+      @check_empty(place)
       next.trains[Int(name)] = (place, is_down)
     }
     :turn(name) => {
-      (at, is_down) = try @trains[Int(name)]
+      (at, is_down) = @train(name)
       next.trains[Int(name)] = (at, not is_down)
     }
-    :advance(name) => {
-      (at, is_down) = try @trains[Int(name)]
-      if at is :a and is_down and not @is_reversed[2] { return none }
-      next.trains[Int(name)] = none
-      if (at is :c and is_down) or (at is :a and not is_down) { return next }
-      ways =
-        joins(@is_reversed[1]).map(((up, down)) => if is_down { (up, down) } else { (down, up) })
-      (_, to) = try ways.first_where(way => way.0 == at)
-      if @is_occupied(to) { return none }
-      next.trains[Int(name)] = (to, is_down)
-    }
+    :advance(name) => next.trains[Int(name)] = @advanced(world.railway, name)
   }
 
   next
 }
 
-fn heading_word(is_down: Bool) -> Str {
-  if is_down { "down" } else { "up" }
+fn Model.if_allowed(self, world: World, action: Action) -> Model? {
+  @after(world, action) catch _ { return none }
 }
 
 fn Model.typed(self, action: Action) -> Text {
@@ -152,17 +178,21 @@ fn Model.typed(self, action: Action) -> Text {
   }
 }
 
+fn Model.train_text(self, name: Name) -> Text {
+  (at, is_down) = @trains[Int(name)] else return "{name.name} has left."
+  "{name.name} is at {at.name}, heading {heading_word(is_down)}."
+}
+
 // Returns what `show` should print, sorted.
-fn Model.shown(self, lines: [Line]) -> List<Text> {
+fn Model.shown(self, world: World) -> List<Text> {
   var shown = List<Text>()
   for lever in 1..=5 {
-    freedom = if @after(lines, :throw_over(lever)) is none { "locked" } else { "free" }
+    freedom = if @if_allowed(world, :throw_over(lever)) is none { "locked" } else { "free" }
     shown.push("   {lever}  {position_word(@is_reversed[lever]).pad_end(8)}  {freedom}")
   }
 
   for name in Name.all {
-    (at, is_down) = @trains[Int(name)] else continue
-    shown.push("{name.name} is at {at.name}, heading {heading_word(is_down)}.")
+    if @trains[Int(name)] is not none { shown.push(@train_text(name)) }
   }
 
   shown.sorted()
@@ -174,27 +204,32 @@ fn suggestible() -> List<Action> {
     + Name.all.map(name => Action.turn(name))
 }
 
-fn Model.can_ever(self, lines: [Line], goal: Action) -> Bool {
+fn Model.can_ever(self, world: World, goal: Action) -> Bool {
   var reached = Set.of([self]), done = 0
   while done < reached.size {
     model = copy reached.key_at(done)
     done += 1
-    if model.after(lines, goal) is not none { return true }
-    reached.extend(suggestible().filter_map(action => model.after(lines, action)))
+    if model.if_allowed(world, goal) is not none { return true }
+    reached.extend(suggestible().filter_map(action => model.if_allowed(world, action)))
   }
 
   false
 }
 
-fn check_refusal(model: Model, lines: [Line], lever: Number, answer: [Text]) {
-  for index, line in lines {
-    expect answer.any(text => text.contains("(line {index + 13})")) == model.is_held(line, lever)
+fn check_refusal(model: Model, world: World, lever: Number, answer: [Text]) {
+  expect answer[0] == "Can't {model.typed(:throw_over(lever))}:"
+  for index, line in world.lines {
+    number = world.railway.lines.size + index + 1
+    expect answer.any(text => text.contains("(line {number})")) == model.is_held(line, lever)
   }
+
+  expect answer.filter(text => text.contains("on the points")).sorted()
+    == model.on_points(world.railway, lever)
 
   hint = answer[answer.size - 1]
   moves = hint.strip_prefix("  To free it: ") else {
     expect hint == "  No sequence of moves can free it."
-    expect not model.can_ever(lines, :throw_over(lever))
+    expect not model.can_ever(world, :throw_over(lever))
     return
   }
 
@@ -202,47 +237,81 @@ fn check_refusal(model: Model, lines: [Line], lever: Number, answer: [Text]) {
   for move in moves.split_text(", ") {
     action =
       suggestible().first_where(action => state.typed(action) == move) else panic("no such move")
-    state = state.after(lines, action) else panic("the suggestion has an illegal step")
+    state = state.if_allowed(world, action) else panic("the suggestion has an illegal step")
   }
 
   expect state.is_reversed[lever] == model.is_reversed[lever]
-  expect state.after(lines, :throw_over(lever)) is not none
+  expect state.if_allowed(world, :throw_over(lever)) is not none
 }
 
-fn check_play(lines: [Line], actions: [Action]) {
-  var practice = Practice(frame_file.parse("{layout}\n{lines.map(line => line.text()).join("\n")}"))
-  var model = Model {}
+// Returns none if the model refuses the action.
+fn check_answer(model: Model, world: World, action: Action, answer: [Text]) -> Model? {
+  next = model.after(world, action) catch refused {
+    if action is :throw_over(lever) {
+      check_refusal(model, world, lever, answer)
+    } else {
+      verb_and_name = model.typed(action).cut_text(" at ").0
+      expect answer == ["Can't {verb_and_name}: {refused.reason}."]
+    }
+
+    return none
+  }
+
+  expect answer == match action {
+    :throw_over(lever) => ["{if next.is_reversed[lever] { "Pulled" } else { "Replaced" }} {lever}."]
+    :place(name, _, _) | :advance(name) | :turn(name) => [next.train_text(name)]
+  }
+
+  next
+}
+
+fn check_play(layout: Layout, lines: [Line], actions: [Action]) {
+  world = World { railway: layout.railway(), lines }
+  file = (world.railway.lines + lines.map(line => line.text())).join("\n")
+  var practice = Practice(frame_file.parse(file)), model = Model {}, has_refused = false
   for action in actions {
     answer = practice.answer(commands.parse_line(model.typed(action))[0])
-    next = model.after(lines, action)
-    expect answer[0].starts_with("Can't") == (next is none)
-    if next is none and action is :throw_over(lever) { check_refusal(model, lines, lever, answer) }
-    model = next else model
-    expect practice.answer(:show).sorted() == model.shown(lines)
+    match check_answer(model, world, action, answer) {
+      some(next) => model = next
+      none => has_refused = true
+    }
+
+    expect practice.has_refused == has_refused
+    expect practice.answer(:show).sorted() == model.shown(world)
   }
 }
 
-test "the program agrees with the model" (lines: Lines, actions: Actions) {
-  check_play(lines, actions)
+test "the program agrees with the model" (layout: Layout, lines: Lines, actions: Actions) {
+  check_play(layout, lines, actions)
 }
 
 // Generated plays are mostly too short to bring two trains together, or to get deep into the
 // locking.
-test "the program agrees with the model over long plays" {
-  var rng = random.new(each(0..200))
+fn check_long_play(layout: Layout, edit rng: Rng) {
   positions: List<Bool?> = [none, false, true]
   lines = List.filled_by(rng.below(9), _ => Line {
     kind: Kind.all[rng.below(5)],
-    first: 1 + rng.below(5),
+    first: random_number(edit rng),
     shuffle: u8(rng.below(24)),
-    place: Place.all[rng.below(5)],
+    place: random_place(edit rng),
     only_if_reversed: positions[rng.below(3)],
     condition_is_reversed: positions[rng.below(3)],
   })
 
   choices = suggestible()
-  check_play(lines, List.filled_by(150, _ => {
+  check_play(layout, lines, List.filled_by(150, _ => {
     if rng.chance(0.9) { return choices[rng.below(choices.size)] }
-    Action.place(Name.all[rng.below(2)], Place.all[rng.below(5)], rng.chance(0.5))
+    Action.place(Name.all[rng.below(2)], random_place(edit rng), rng.chance(0.5))
   }))
+}
+
+test "the program agrees with the model over long plays at a crossover" {
+  var rng = random.new(each(0..200))
+  check_long_play(model_track.crossover(), edit rng)
+}
+
+test "the program agrees with the model over long plays on any layout" {
+  var rng = random.new(each(0..200))
+  layout = model_track.random_layout(edit rng)
+  check_long_play(layout, edit rng)
 }
