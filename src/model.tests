@@ -11,6 +11,9 @@ import ./practice { Practice }
 type Name = goods | pilot
 type Kind = locks | released_by | released_by_either | holds | train_holds
 
+// Whether each lever in a condition has to be reversed.
+type Conditions = List<Bool> where it.size <= 3
+
 // One line of locking. It uses the levers and the other fields that its kind needs.
 data Line {
   kind: Kind,
@@ -18,24 +21,40 @@ data Line {
   shuffle: u8,
   place: Place,
   only_if_reversed: Bool?,
-  condition_is_reversed: Bool?,
+  conditions: Conditions,
 }
 
 type Lines = List<Line> where it.size <= 8
-type Action = throw_over(Number) | place(Name, Place, is_down: Bool) | advance(Name) | turn(Name)
+
+type Action =
+  | throw_over(Number)
+  | place(Name, Place, is_down: Bool)
+  | advance(Name)
+  | run(Name)
+  | turn(Name)
+
 type Actions = List<Action> where it.size <= 30
 
-// Returns four different levers. The last is the one in the condition.
+// Returns the five levers in some order. The rule takes the first ones, and the conditions the
+// last.
 fn Line.levers(self) -> List<Int> {
   var others: List<Int> = [1, 2, 3, 4, 5], levers: List<Int> = [@first], choice = Int(@shuffle)
   others.retain(lever => lever != @first)
-  for _ in 0..3 {
+  for _ in 0..4 {
     size = others.size
     levers.push(others.remove(choice % size))
     choice /= size
   }
 
   levers
+}
+
+// Returns each condition's lever, and whether it has to be reversed. A lock can't name a lever
+// twice, so a choice of releases only leaves room for two conditions.
+fn Line.wanted(self) -> List<(Int, Bool)> {
+  n = @levers()
+  room = if @kind is :released_by_either { 2 } else { 3 }
+  List.filled_by(min(@conditions.size, room), i => (n[4 - i], @conditions[i]))
 }
 
 fn position_word(is_reversed: Bool?) -> Str {
@@ -56,8 +75,9 @@ fn Line.text(self) -> Text {
     :train_holds => "train at {@place.name} holds {n[1]} {position_word(@only_if_reversed)}"
   }
 
-  if @condition_is_reversed is none { return rule }
-  "{rule} when {n[3]} {position_word(@condition_is_reversed)}"
+  conditions = @wanted().map(((lever, is_reversed)) => "{lever} {position_word(is_reversed)}")
+  if conditions.is_empty() { return rule.trim_end() }
+  "{rule.trim_end()} when {conditions.join(" and ")}"
 }
 
 // All that the frame's file says. The locking comes after the railway's lines.
@@ -77,8 +97,9 @@ fn Model.train_at(self, place: Place) -> Name? {
 fn Model.is_held(self, line: Line, lever: Int) -> Bool {
   n = line.levers()
   on = @is_reversed
-  is_met = line.condition_is_reversed is none or line.condition_is_reversed == on[n[3]]
-  would_be_met = not is_met and lever == n[3]
+  unmet = line.wanted().filter(((other, is_reversed)) => on[other] != is_reversed)
+  is_met = unmet.is_empty()
+  would_be_met = unmet is [(only, _)] and only == lever
   is_caught = lever == n[1] and (line.only_if_reversed else on[lever]) == on[lever]
   releases = if line.kind is :released_by { n[1..2] } else { n[1..3] }
   pulled = releases.filter(release => on[release])
@@ -139,6 +160,23 @@ fn Model.advanced(self, railway: Railway, name: Name) -> (Place, Bool)? {
   (to, is_down)
 }
 
+// Returns how things stand after a run, and what's said about it.
+fn Model.ran(self, railway: Railway, name: Name) -> (Model, List<Text>) {
+  var next = self, said = List<Text>()
+  next.trains[Int(name)] = @advanced(railway, name)
+  loop {
+    said.push(next.train_text(name))
+    if next.trains[Int(name)] is none { return (next, said) }
+    if next == self {
+      return (next, said + ["{name.name} stops: it has come full circle."])
+    }
+
+    next.trains[Int(name)] = next.advanced(railway, name) catch refused {
+      return (next, said + ["{name.name} stops: {refused.reason}."])
+    }
+  }
+}
+
 fn Model.after(self, world: World, action: Action) -> Model {
   var next = self
   match action {
@@ -160,6 +198,7 @@ fn Model.after(self, world: World, action: Action) -> Model {
       next.trains[Int(name)] = (at, not is_down)
     }
     :advance(name) => next.trains[Int(name)] = @advanced(world.railway, name)
+    :run(name) => next = @ran(world.railway, name).0
   }
 
   next
@@ -174,6 +213,7 @@ fn Model.typed(self, action: Action) -> Text {
     :throw_over(lever) => if @is_reversed[lever] { "replace {lever}" } else { "pull {lever}" }
     :place(name, at, is_down) => "place {name.name} at {at.name} heading {heading_word(is_down)}"
     :advance(name) => "advance {name.name}"
+    :run(name) => "run {name.name}"
     :turn(name) => "turn {name.name}"
   }
 }
@@ -216,15 +256,33 @@ fn Model.can_ever(self, world: World, goal: Action) -> Bool {
   false
 }
 
-fn check_refusal(model: Model, world: World, lever: Number, answer: [Text]) {
-  expect answer[0] == "Can't {model.typed(:throw_over(lever))}:"
-  for index, line in world.lines {
-    number = world.railway.lines.size + index + 1
-    expect answer.any(text => text.contains("(line {number})")) == model.is_held(line, lever)
+// Returns the line of a refusal that quotes this lock.
+fn Model.quoted(self, line: Line, number: Int, lever: Int) -> Text {
+  n = line.levers()
+  in_rule = match line.kind {
+    :locks | :released_by | :holds => n[..2]
+    :released_by_either => n[..3]
+    :train_holds => n[1..2]
   }
 
-  expect answer.filter(text => text.contains("on the points")).sorted()
-    == model.on_points(world.railway, lever)
+  others = (in_rule + line.wanted().map(wanted => wanted.0)).filter(other => other != lever)
+  var facts = others.map(other => "{other} is {position_word(@is_reversed[other])}")
+  if line.kind is :train_holds and @train_at(line.place) is some(name) {
+    facts.insert(0, "{name.name} is at {line.place.name}")
+  }
+
+  "  \"{line.text()}\" (line {number}): {facts.join(", and ")}."
+}
+
+fn check_refusal(model: Model, world: World, lever: Number, answer: [Text]) {
+  var opening: List<Text> = ["Can't {model.typed(:throw_over(lever))}:"]
+  for index, line in world.lines {
+    number = world.railway.lines.size + index + 1
+    if model.is_held(line, lever) { opening.push(model.quoted(line, number, lever)) }
+  }
+
+  expect answer.first_items(opening.size) == opening
+  expect answer[opening.size..answer.size - 1].sorted() == model.on_points(world.railway, lever)
 
   hint = answer[answer.size - 1]
   moves = hint.strip_prefix("  To free it: ") else {
@@ -260,15 +318,18 @@ fn check_answer(model: Model, world: World, action: Action, answer: [Text]) -> M
   expect answer == match action {
     :throw_over(lever) => ["{if next.is_reversed[lever] { "Pulled" } else { "Replaced" }} {lever}."]
     :place(name, _, _) | :advance(name) | :turn(name) => [next.train_text(name)]
+    :run(name) => model.ran(world.railway, name).1
   }
 
   next
 }
 
-fn check_play(layout: Layout, lines: [Line], actions: [Action]) {
+// Returns all that the program said.
+fn check_play(layout: Layout, lines: [Line], actions: [Action]) -> ignorable List<Text> {
   world = World { railway: layout.railway(), lines }
   file = (world.railway.lines + lines.map(line => line.text())).join("\n")
   var practice = Practice(frame_file.parse(file)), model = Model {}, has_refused = false
+  var said = List<Text>()
   for action in actions {
     answer = practice.answer(commands.parse_line(model.typed(action))[0])
     match check_answer(model, world, action, answer) {
@@ -278,7 +339,10 @@ fn check_play(layout: Layout, lines: [Line], actions: [Action]) {
 
     expect practice.has_refused == has_refused
     expect practice.answer(:show).sorted() == model.shown(world)
+    said.append(answer)
   }
+
+  said
 }
 
 test "the program agrees with the model" (layout: Layout, lines: Lines, actions: Actions) {
@@ -287,7 +351,7 @@ test "the program agrees with the model" (layout: Layout, lines: Lines, actions:
 
 // Generated plays are mostly too short to bring two trains together, or to get deep into the
 // locking.
-fn check_long_play(layout: Layout, edit rng: Rng) {
+fn check_long_play(layout: Layout, edit rng: Rng) -> ignorable List<Text> {
   positions: List<Bool?> = [none, false, true]
   lines = List.filled_by(rng.below(9), _ => Line {
     kind: Kind.all[rng.below(5)],
@@ -295,10 +359,10 @@ fn check_long_play(layout: Layout, edit rng: Rng) {
     shuffle: u8(rng.below(24)),
     place: random_place(edit rng),
     only_if_reversed: positions[rng.below(3)],
-    condition_is_reversed: positions[rng.below(3)],
+    conditions: List.filled_by(rng.below(4), _ => rng.chance(0.5)),
   })
 
-  choices = suggestible()
+  choices = suggestible() + Name.all.map(name => Action.run(name))
   check_play(layout, lines, List.filled_by(150, _ => {
     if rng.chance(0.9) { return choices[rng.below(choices.size)] }
     Action.place(Name.all[rng.below(2)], random_place(edit rng), rng.chance(0.5))
@@ -314,4 +378,25 @@ test "the program agrees with the model over long plays on any layout" {
   var rng = random.new(each(0..200))
   layout = model_track.random_layout(edit rng)
   check_long_play(layout, edit rng)
+}
+
+test "the long plays meet the rarer cases" {
+  var said = List<Text>()
+  for seed in 0..60 {
+    var rng = random.new(seed)
+    layout = model_track.random_layout(edit rng)
+    said.append(check_long_play(layout, edit rng))
+  }
+
+  phrases = [
+    "full circle",
+    "stops: signals",
+    "stops: points",
+    "stops: pilot is at",
+    "on the points",
+    "reversed and",
+    ", turn goods",
+    "No sequence",
+  ]
+  for phrase in phrases { expect said.any(line => line.contains(phrase)) }
 }
