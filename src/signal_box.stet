@@ -1,7 +1,7 @@
 // A signal box in use: how its levers stand, where its trains are, and which moves it allows.
 import ./frame { Frame }
-import ./locks { Lever, Levers, Lock, Setting, has_hold_of, is_broken, meets_conditions, stands }
-import ./track { is_cleared, rails_join }
+import ./locks { Lever, Levers, Lock, Setting, is_broken, meets_conditions, stands }
+import ./rules
 import ./trains { Heading, Train, Trains, occupant }
 
 pub type SignalBox {
@@ -34,65 +34,49 @@ pub fn SignalBox.new(take frame: Frame) -> SignalBox {
   SignalBox { frame: Frozen.of(frame), levers: Levers {}, trains: Map() }
 }
 
-// Moving the lever would break the lock, or the lock has hold of it.
-spec fn really_holds(box: SignalBox, lock: Lock, lever: Lever) -> Bool {
-  is_broken(lock, box.levers.with_moved(lever)) or has_hold_of(lock, lever, box.levers, box.trains)
-}
-
-spec fn stands_on_points(box: SignalBox, train: Train, lever: Lever) -> Bool {
-  (box.frame.track.up_ends.get(train.section) is some(:points(up)) and up.lever == lever)
-    or (box.frame.track.down_ends.get(train.section) is some(:points(down)) and down.lever == lever)
-}
-
 // Returns why the lever can't be moved to that position, or none if it can.
 pub fn SignalBox.lever_refusal(self, move: Setting) -> LeverRefusal? {
   // A lever moves if, and only if, nothing holds it.
-  claim (result is none)
-    == (@frame.labels.has(move.lever)
-      and not stands(@levers, move.lever, move.position)
-      and (every lock in @frame.locks { not really_holds(self, lock, move.lever) })
-      and (every _, train in @trains { not stands_on_points(self, train, move.lever) }))
-
-  // A refusal's reason is true.
-  claim match result {
-    none => true
-    some(:no_such_lever) => not @frame.labels.has(move.lever)
-    some(:already_there) => stands(@levers, move.lever, move.position)
-    some(:held(named, standing)) => named.size + standing.size > 0
-      and (every lock in named {
-        @frame.locks.has(lock) and really_holds(self, lock, move.lever)
-      })
-      and (every lock in @frame.locks {
-        if really_holds(self, lock, move.lever) { named.has(lock) }
-      })
-      and (every name in standing {
-        @trains.get(name) is some(train) and stands_on_points(self, train, move.lever)
-      })
-  }
+  claim (result is none) == rules.may_throw(self, move)
+  claim if result is some(refusal) { rules.explains_lever(self, move, refusal) }
 
   if not @frame.labels.has(move.lever) { return :no_such_lever }
   if @levers.position(move.lever) == move.position { return :already_there }
   next = @levers.with_moved(move.lever)
   holding = @frame.locks.filter(lock => lock.stops(move.lever, @levers, next, @trains))
-  var on_points = List<Text>()
-  for name, train in @trains {
-    if @frame.track.has_points(train.section, move.lever) { on_points.push(name) }
-  }
-
+  on_points = @trains_on_points(move.lever)
   if holding.is_empty() and on_points.is_empty() { none } else { :held(holding, on_points) }
 }
 
+fn SignalBox.trains_on_points(self, lever: Lever) -> List<Text> {
+  claim every name in result {
+    @trains.get(name) is some(train) and rules.stands_on_points(self, train, lever)
+  }
+
+  claim every name, train in @trains {
+    if rules.stands_on_points(self, train, lever) { result.has(name) }
+  }
+
+  var names = List<Text>()
+  for name, train in @trains {
+    invariant every other_name, other in @trains {
+      _rest.has(other_name)
+        or not rules.stands_on_points(self, other, lever)
+        or names.has(other_name)
+    }
+
+    if @frame.track.has_points(train.section, lever) { names.push(name) }
+  }
+
+  names
+}
+
 pub fn SignalBox.move_lever(edit self, move: Setting) {
-  claim match (old self).lever_refusal(move) {
-    some(refusal) => fails refusal and identical(self, old self)
-    none => succeeds and stands(@levers, move.lever, move.position)
+  claim succeeds == rules.may_throw(old self, move)
+  claim if succeeds { rules.has_thrown(old self, self, move) }
+  claim if fails refusal {
+    identical(self, old self) and rules.explains_lever(self, move, refusal)
   }
-
-  claim every other: Lever {
-    if other != move.lever { @levers.position(other) == (old @levers).position(other) }
-  }
-
-  claim identical(self, SignalBox { ..old self, levers: @levers })
 
   // Points never move under a train.
   claim every _, train in @trains {
@@ -119,18 +103,12 @@ pub proof fn mutual_lock_works_both_ways(box: SignalBox, lock: Lock, pulled: Lev
   }
 }
 
-// Only the named train is any different.
-spec fn only_changes(before: SignalBox, after: SignalBox, name: Str) -> Bool {
-  identical(after.frame, before.frame)
-    and identical(after.levers, before.levers)
-    and every other: Text {
-      other == name or after.trains.get(other) == before.trains.get(other)
-    }
-}
-
 pub fn SignalBox.place(edit self, name: Str, train: Train) {
-  claim if fails { identical(self, old self) } else { @trains.get(name) == train }
-  claim only_changes(old self, self, name)
+  claim succeeds == rules.may_place(old self, name, train)
+  claim if succeeds { rules.has_placed(old self, self, name, train) }
+  claim if fails refusal {
+    identical(self, old self) and rules.explains_place(self, name, train, refusal)
+  }
 
   if @trains.has(name) { fail TrainRefusal.name_in_use }
   if not @frame.track.sections.has(train.section) {
@@ -142,50 +120,19 @@ pub fn SignalBox.place(edit self, name: Str, train: Train) {
 }
 
 pub fn SignalBox.turn(edit self, name: Str) {
-  claim match (old @trains).get(name) {
-    some(was) => succeeds
-      and @trains.get(name) is some(now)
-      and now.section == was.section
-      and now.heading != was.heading
-    none => fails and identical(self, old self)
-  }
-
-  claim only_changes(old self, self, name)
+  claim succeeds == (old @trains).has(name)
+  claim if succeeds { rules.has_turned(old self, self, name) }
+  claim if fails refusal { identical(self, old self) and refusal is :no_such_train }
 
   edit train = @trains.get(name) else fail TrainRefusal.no_such_train
   train.heading = train.heading.opposite()
 }
 
-// The signals and the rails let the train into the section, and no train is there.
-spec fn may_enter(box: SignalBox, train: Train, section: Str) -> Bool {
-  is_cleared(box.frame.track, train.section, train.heading, box.levers)
-    and rails_join(box.frame.track, train.section, train.heading, section, box.levers)
-    and every _, other in box.trains { other.section != section }
-}
-
-// The train is at the edge of the layout, and the signals let it go.
-spec fn may_leave(box: SignalBox, train: Train) -> Bool {
-  is_cleared(box.frame.track, train.section, train.heading, box.levers)
-    and box.frame.track.end(train.section, train.heading) is :outside
-}
-
 // Moves the train into the next section, or out of the layout.
 pub fn SignalBox.advance(edit self, name: Str) {
+  claim succeeds == rules.may_advance(old self, name)
+  claim if succeeds { rules.has_advanced(old self, self, name) }
   claim if fails { identical(self, old self) }
-  claim only_changes(old self, self, name)
-
-  // A train only goes where the points lead and the signals allow.
-  claim if succeeds {
-    (old @trains).get(name) is some(was) and match @trains.get(name) {
-      some(now) => now.heading == was.heading and may_enter(old self, was, now.section)
-      none => may_leave(old self, was)
-    }
-  }
-
-  // A train with somewhere to go isn't refused.
-  claim if fails and (old @trains).get(name) is some(was) {
-    not may_leave(old self, was) and every section: Text { not may_enter(old self, was, section) }
-  }
 
   train = @trains.get(name) else fail TrainRefusal.no_such_train
   match @next_section(train) {
