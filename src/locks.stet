@@ -35,6 +35,8 @@ pub fn Position.opposite(self) -> Position {
 }
 
 pub fn Levers.position(self, lever: Lever) -> Position {
+  claim stands(self, lever, result)
+
   if @reversed.has(lever) { :reversed } else { :normal }
 }
 

@@ -2,7 +2,7 @@
 // Claims are written in these terms. None of them runs, and none asks the box what it would do.
 import ./locks { Lever, Lock, Setting, has_hold_of, is_broken, stands }
 import ./signal_box { LeverRefusal, SignalBox, TrainRefusal }
-import ./track { is_cleared, rails_join }
+import ./track { are_against, are_at_danger, is_cleared, listed_end, rails_join }
 import ./trains { Train }
 
 // Moving the lever would break the lock, or the lock has hold of it.
@@ -105,7 +105,7 @@ pub spec fn may_enter(box: SignalBox, train: Train, section: Str) -> Bool {
 // The train is at the edge of the layout, and the signals let it go.
 pub spec fn may_leave(box: SignalBox, train: Train) -> Bool {
   is_cleared(box.frame.track, train.section, train.heading, box.levers)
-    and box.frame.track.end(train.section, train.heading) is :outside
+    and listed_end(box.frame.track, train.section, train.heading) is some(:outside)
 }
 
 // There's such a train, and it has somewhere to go.
@@ -122,4 +122,18 @@ pub spec fn has_advanced(before: SignalBox, after: SignalBox, name: Str) -> Bool
       some(now) => now.heading == was.heading and may_enter(before, was, now.section)
       none => may_leave(before, was)
     }
+}
+
+// What the refusal names is really what's in the train's way.
+pub spec fn explains_advance(box: SignalBox, name: Str, refusal: TrainRefusal) -> Bool {
+  Train { section: at, heading } = box.trains.get(name) else return refusal is :no_such_train
+  track = box.frame.track
+  match refusal {
+    :signals_at_danger(levers) => are_at_danger(track, at, heading, box.levers, levers)
+    :buffers => listed_end(track, at, heading) is none | some(:buffers)
+    :points_against(lever) => are_against(track, at, heading, box.levers, lever)
+    :occupied(section, other) =>
+      rails_join(track, at, heading, section, box.levers) and is_at(box, other, section)
+    :no_such_train | :name_in_use | :no_such_section(_) => false
+  }
 }

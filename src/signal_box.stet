@@ -132,7 +132,9 @@ pub fn SignalBox.turn(edit self, name: Str) {
 pub fn SignalBox.advance(edit self, name: Str) {
   claim succeeds == rules.may_advance(old self, name)
   claim if succeeds { rules.has_advanced(old self, self, name) }
-  claim if fails { identical(self, old self) }
+  claim if fails refusal {
+    identical(self, old self) and rules.explains_advance(self, name, refusal)
+  }
 
   train = @trains.get(name) else fail TrainRefusal.no_such_train
   match @next_section(train) {

@@ -22,6 +22,8 @@ pub data Track {
 
 // Returns the end that a train with this heading leaves the section by.
 pub fn Track.end(self, section: Str, heading: Heading) -> End {
+  claim result == (listed_end(self, section, heading) else :buffers)
+
   match heading {
     :up => @up_ends.get(section) else :buffers
     :down => @down_ends.get(section) else :buffers
@@ -73,6 +75,7 @@ pub fn Points.lie(self, levers: Levers) -> Str {
 // junction, and then any one of them lets it by.
 pub fn Track.stopping_signals(self, section: Str, heading: Heading, levers: Levers) -> List<Lever> {
   claim result.is_empty() == is_cleared(self, section, heading, levers)
+  claim result.is_empty() or are_at_danger(self, section, heading, levers, result)
 
   here = @signals.filter(signal => signal.section == section and signal.heading == heading)
   if here.any(signal => levers.reversed.has(signal.lever)) { return [] }
@@ -89,22 +92,68 @@ pub spec fn is_cleared(track: Track, section: Str, heading: Heading, levers: Lev
     }
 }
 
-// With the points as they lie, the rails run from one section to the other, and any points that a
-// train meets from behind are set for it.
-pub spec fn rails_join(track: Track, from: Str, heading: Heading, to: Str, levers: Levers) -> Bool {
-  (ahead, behind) = match heading {
-    :up => (track.up_ends.get(from), track.down_ends.get(to))
-    :down => (track.down_ends.get(from), track.up_ends.get(to))
-  }
+// These are the levers of all the signals here for this heading, and each of them is at danger.
+pub spec fn are_at_danger(
+  track: Track,
+  section: Str,
+  heading: Heading,
+  levers: Levers,
+  named: [Lever],
+) -> Bool {
+  named.size > 0
+    and (every lever in named {
+      stands(levers, lever, :normal) and any signal in track.signals {
+        signal.lever == lever and signal.section == section and signal.heading == heading
+      }
+    })
+    and every signal in track.signals {
+      if signal.section == section and signal.heading == heading { named.has(signal.lever) }
+    }
+}
 
-  leads_there = match ahead {
+pub spec fn listed_end(track: Track, section: Str, heading: Heading) -> End? {
+  if heading is :up { track.up_ends.get(section) } else { track.down_ends.get(section) }
+}
+
+// The end that a train with this heading comes into the section by.
+spec fn entrance(track: Track, section: Str, heading: Heading) -> End? {
+  if heading is :up { track.down_ends.get(section) } else { track.up_ends.get(section) }
+}
+
+// With any facing points as they lie, a train that leaves one section makes for the other.
+spec fn makes_for(track: Track, from: Str, heading: Heading, to: Str, levers: Levers) -> Bool {
+  match listed_end(track, from, heading) {
     some(:plain(next)) => next == to
     some(:points(facing)) => is_set_for(facing, to, levers)
     else => false
   }
+}
 
-  leads_there
-    and if behind is some(:points(trailing)) { is_set_for(trailing, from, levers) } else { true }
+// With the points as they lie, the rails run from one section to the other, and any points that a
+// train meets from behind are set for it.
+pub spec fn rails_join(track: Track, from: Str, heading: Heading, to: Str, levers: Levers) -> Bool {
+  makes_for(track, from, heading, to, levers)
+    and if entrance(track, to, heading) is some(:points(trailing)) {
+      is_set_for(trailing, from, levers)
+    } else {
+      true
+    }
+}
+
+// The lever works points that the train would meet from behind, and they aren't set for it.
+pub spec fn are_against(
+  track: Track,
+  from: Str,
+  heading: Heading,
+  levers: Levers,
+  lever: Lever,
+) -> Bool {
+  any to: Text {
+    makes_for(track, from, heading, to, levers)
+      and entrance(track, to, heading) is some(:points(trailing))
+      and trailing.lever == lever
+      and not is_set_for(trailing, from, levers)
+  }
 }
 
 spec fn is_set_for(points: Points, section: Str, levers: Levers) -> Bool {
