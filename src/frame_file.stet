@@ -3,7 +3,7 @@ part track_lines
 
 import ./frame { Frame }
 import ./locks { Lever, Lock, Position, Rule, Setting }
-import ./track { End, Points, Signal, Track }
+import ./track { End, Points, Signal, Track, has_leg, joins_both_ways, leads_to }
 import ./trains { Heading }
 import ./words { Mistake, Words, without_comment }
 
@@ -12,10 +12,14 @@ pub data BadFrame { mistakes: List<LineMistake> }
 
 // Fails with the first mistake on each line that has one.
 pub fn parse(text: Str) -> Frame {
+  claim if succeeds { joins_both_ways(result.track) }
+
   var frame = Frame {}, mistakes = List<LineMistake>()
   var section_lines = List<Int>()  // The line that first names each section.
   var disputed = List<Join>(), disputed_lines = List<Int>()
   for index, line in text.trim_prefix("\u{feff}").lines() {
+    invariant if mistakes.is_empty() { accounts_agree(frame.track, disputed) }
+
     var words = Words(without_comment(line))
     if words.is_empty() { continue }
     read_statement(edit frame, edit disputed, edit words, index + 1) catch mistake {
@@ -38,6 +42,10 @@ pub fn parse(text: Str) -> Frame {
 }
 
 fn read_statement(edit frame: Frame, edit disputed: List<Join>, edit words: Words, line: Int) {
+  claim if succeeds and accounts_agree(old frame.track, old disputed) {
+    accounts_agree(frame.track, disputed)
+  }
+
   if words.eat("lever") { return read_lever(edit frame, edit words) }
   if words.eat("track") {
     return read_track(edit frame.track, edit disputed, edit words)

@@ -6,6 +6,7 @@ import ./commands
 import ./frame { Frame }
 import ./frame_file { BadFrame }
 import ./practice { Practice }
+import ./track { joins_both_ways }
 import ./words { Mistake }
 
 const some_move_refused: u8 = 1
@@ -25,6 +26,8 @@ fn report_mistake(file: Str, line: Int, message: Str) {
 
 // Answers each line as it arrives, and returns the exit code.
 fn run_moves(take frame: Frame, moves: cli.File?) -> u8 {
+  proved require joins_both_ways(frame.track)
+
   var practice = Practice(frame), input = io.reader_or_stdin(moves?.path())
   var line_number = 0, has_mistake = false
   is_typed = moves is none and Terminal.is_terminal(:input) and Terminal.is_terminal(:output)

@@ -4,11 +4,16 @@ import ./frame { Frame }
 import ./hints
 import ./locks { Setting }
 import ./signal_box { SignalBox, TrainRefusal }
+import ./track { joins_both_ways }
 import ./wording
 
 pub type Practice { box: SignalBox, pub readonly has_refused: Bool = false }
 
-pub fn Practice.new(take frame: Frame) -> Practice { Practice { box: SignalBox(frame) } }
+pub fn Practice.new(take frame: Frame) -> Practice {
+  proved require joins_both_ways(frame.track)
+
+  Practice { box: SignalBox(frame) }
+}
 
 // Returns the lines of the answer.
 pub fn Practice.answer(edit self, command: Command) -> List<Text> {

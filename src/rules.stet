@@ -63,7 +63,7 @@ pub spec fn only_changes(before: SignalBox, after: SignalBox, name: Str) -> Bool
     }
 }
 
-spec fn is_at(box: SignalBox, name: Str, section: Str) -> Bool {
+pub spec fn is_at(box: SignalBox, name: Str, section: Str) -> Bool {
   box.trains.get(name) is some(train) and train.section == section
 }
 

@@ -2,6 +2,7 @@
 import ./frame { Frame }
 import ./locks { Lever, Levers, Lock, Setting, is_broken, meets_conditions, stands }
 import ./rules
+import ./track { is_cleared, joins_both_ways }
 import ./trains { Heading, Train, Trains, occupant }
 
 pub type SignalBox {
@@ -9,6 +10,7 @@ pub type SignalBox {
   pub readonly levers: Levers,
   pub readonly trains: Trains,
 }
+  claim joins_both_ways(@frame.track)
   // No order of moves ends with a lock broken.
   claim every lock in @frame.locks { not is_broken(lock, @levers) }
   // No two trains are ever in one section.
@@ -31,6 +33,8 @@ pub type TrainRefusal =
   | points_against(Lever)
 
 pub fn SignalBox.new(take frame: Frame) -> SignalBox {
+  proved require joins_both_ways(frame.track)
+
   SignalBox { frame: Frozen.of(frame), levers: Levers {}, trains: Map() }
 }
 
@@ -140,6 +144,26 @@ pub fn SignalBox.advance(edit self, name: Str) {
   match @next_section(train) {
     some(section) => @trains[name] = Train { section, heading: train.heading }
     none => @trains.retain((other, _) => other != name)
+  }
+}
+
+// A train that has advanced and is then turned can only go back the way it came, and nothing but a
+// signal can stop it.
+pub proof fn turned_train_goes_back(
+  name: Str,
+  start: SignalBox,
+  advanced: SignalBox,
+  turned: SignalBox,
+) {
+  require rules.has_advanced(start, advanced, name) and rules.has_turned(advanced, turned, name)
+  claim turned.trains.get(name) is some(train)
+    and rules.may_advance(turned, name)
+      == is_cleared(turned.frame.track, train.section, train.heading, turned.levers)
+
+  claim every back: SignalBox {
+    if rules.has_advanced(turned, back, name) {
+      rules.is_at(back, name, start.trains[name].section)
+    }
   }
 }
 

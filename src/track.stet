@@ -35,6 +35,17 @@ pub data EndInUse {}
 // Says what's at one end of a section, which is added if it's new. Both halves of a crossover name
 // the same stretch of track, so an end may be given again if the two accounts agree.
 pub fn Track.set_end(edit self, section: Str, heading: Heading, take end: End) {
+  // What an end leads to is only ever added to.
+  claim every from: Text {
+    every way: Heading {
+      every to: Text {
+        leads_to(self, from, way, to)
+          == (leads_to(old self, from, way, to)
+            or (succeeds and from == section and way == heading and has_leg(old end, to)))
+      }
+    }
+  }
+
   @sections.add(section)
   edit ends = if heading is :up { @up_ends } else { @down_ends }
   if ends.get(section) is some(earlier) {
@@ -113,6 +124,28 @@ pub spec fn are_at_danger(
 
 pub spec fn listed_end(track: Track, section: Str, heading: Heading) -> End? {
   if heading is :up { track.up_ends.get(section) } else { track.down_ends.get(section) }
+}
+
+pub spec fn has_leg(end: End, to: Str) -> Bool {
+  match end {
+    :plain(next) => next == to
+    :points(points) => points.normal == to or points.reversed == to
+    :buffers | :outside => false
+  }
+}
+
+// One section leads to the other, if any points are set that way.
+pub spec fn leads_to(track: Track, from: Str, heading: Heading, to: Str) -> Bool {
+  listed_end(track, from, heading) is some(end) and has_leg(end, to)
+}
+
+// Wherever the track leads down from one section to another, it leads back up, and the other way.
+pub spec fn joins_both_ways(track: Track) -> Bool {
+  every upper: Text {
+    every lower: Text {
+      leads_to(track, upper, :down, lower) == leads_to(track, lower, :up, upper)
+    }
+  }
 }
 
 // The end that a train with this heading comes into the section by.

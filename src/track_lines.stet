@@ -7,8 +7,26 @@ const reserved_words: List<Text> = ["to", "or", "outside", "buffers"]
 // somewhere else, and settled if a later line puts points there that lead to both.
 data Join { section: Text, heading: Heading, next: Text }
 
+// Some line has said that this end of one section leads to the other.
+spec fn is_said(track: Track, disputed: [Join], from: Str, heading: Heading, to: Str) -> Bool {
+  leads_to(track, from, heading, to) or any join in disputed {
+    join.section == from and join.heading == heading and join.next == to
+  }
+}
+
+// The track would join up both ways if each disputed join were settled.
+spec fn accounts_agree(track: Track, disputed: [Join]) -> Bool {
+  every upper: Text {
+    every lower: Text {
+      is_said(track, disputed, upper, :down, lower) == is_said(track, disputed, lower, :up, upper)
+    }
+  }
+}
+
 // track outside to approach to platform to buffers
 fn read_track(edit track: Track, edit disputed: List<Join>, edit words: Words) {
+  claim if succeeds and accounts_agree(old track, old disputed) { accounts_agree(track, disputed) }
+
   up_edge = read_edge(edit words)
   if up_edge is not none { words.keyword("to") }
   var section = read_section(edit words)
@@ -18,6 +36,8 @@ fn read_track(edit track: Track, edit disputed: List<Join>, edit words: Words) {
   }
 
   loop {
+    invariant if accounts_agree(old track, old disputed) { accounts_agree(track, disputed) }
+
     words.keyword("to")
     if read_edge(edit words) is some(edge) {
       words.end()
@@ -39,6 +59,10 @@ fn read_edge(edit words: Words) -> End? {
 // points 2 west to main or loop
 // points 5 main or loop to east
 fn read_points(edit frame: Frame, edit disputed: List<Join>, edit words: Words) {
+  claim if succeeds and accounts_agree(old frame.track, old disputed) {
+    accounts_agree(frame.track, disputed)
+  }
+
   lever = read_known_lever(frame, edit words)
   up_side = read_sections(edit words)
   words.keyword("to")
@@ -101,7 +125,19 @@ fn set_end(edit track: Track, section: Str, heading: Heading, take end: End) {
   }
 }
 
-fn add_join(edit track: Track, edit disputed: List<Join>, take join: Join) {
+fn add_join(edit track: Track, edit disputed: List<Join>, join: Join) {
+  claim if succeeds {
+    every from: Text {
+      every heading: Heading {
+        every to: Text {
+          is_said(track, disputed, from, heading, to)
+            == (is_said(old track, old disputed, from, heading, to)
+              or (from == join.section and heading == join.heading and to == join.next))
+        }
+      }
+    }
+  }
+
   if join.next == join.section {
     fail Mistake { message: "{join.section} can't lead to itself" }
   }
@@ -110,8 +146,14 @@ fn add_join(edit track: Track, edit disputed: List<Join>, take join: Join) {
 }
 
 fn unsettled_joins(track: Track, disputed: [Join], lines: [Int]) -> List<LineMistake> {
+  claim result.is_empty()
+    == every join in disputed { leads_to(track, join.section, join.heading, join.next) }
+
   var mistakes = List<LineMistake>()
   for index, join in disputed {
+    invariant mistakes.is_empty()
+      == every done in disputed[..index] { leads_to(track, done.section, done.heading, done.next) }
+
     if track.end(join.section, join.heading).includes(:plain(join.next)) { continue }
     message = end_in_use(join.section, join.heading)
     mistakes.push(LineMistake { line: lines[index], message })
