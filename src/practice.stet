@@ -54,18 +54,7 @@ fn Practice.refuse_train(edit self, verb: Str, name: Str, refusal: TrainRefusal)
   ["Can't {verb} {name}: {wording.train_reason(@box, refusal)}."]
 }
 
-// A run is only refused if the train can't move at all.
 fn Practice.run_train(edit self, name: Str) -> List<Text> {
-  start = @box.trains.get(name) else return @refuse_train("run", name, :no_such_train)
-  var visited = Set.of([start.section]), lines = List<Text>()
-  loop {
-    @box.advance(name) catch refusal {
-      if lines.is_empty() { return @refuse_train("run", name, refusal) }
-      return lines + ["{name} stops: {wording.train_reason(@box, refusal)}."]
-    }
-
-    lines.push(wording.train_state(@box, name))
-    train = @box.trains.get(name) else return lines
-    if not visited.add(train.section) { return lines + ["{name} stops: it has come full circle."] }
-  }
+  journey = @box.run(name) catch refusal { return @refuse_train("run", name, refusal) }
+  wording.journey_lines(@box, name, journey)
 }

@@ -1,7 +1,7 @@
 // What each move means: when it's allowed, what it does, and when a reason for refusing it is true.
 // Claims are written in these terms. None of them runs, and none asks the box what it would do.
 import ./locks { Lever, Lock, Setting, has_hold_of, is_broken, stands }
-import ./signal_box { LeverRefusal, SignalBox, TrainRefusal }
+import ./signal_box { Journey, LeverRefusal, SignalBox, TrainRefusal }
 import ./track { are_against, are_at_danger, is_cleared, listed_end, rails_join }
 import ./trains { Train }
 
@@ -136,4 +136,43 @@ pub spec fn explains_advance(box: SignalBox, name: Str, refusal: TrainRefusal) -
       rails_join(track, at, heading, section, box.levers) and is_at(box, other, section)
     :no_such_train | :name_in_use | :no_such_section(_) => false
   }
+}
+
+// Where a train is once it has entered that many of the sections.
+pub spec fn reached(start: Train, sections: [Text], count: Int) -> Text {
+  sections.get(count - 1) else start.section
+}
+
+// The signals and the rails let the train from each section into the next, and no other train is in
+// any of them.
+pub spec fn is_route(box: SignalBox, name: Str, start: Train, sections: [Text]) -> Bool {
+  every count, to in sections {
+    from = reached(start, sections, count)
+    is_cleared(box.frame.track, from, start.heading, box.levers)
+      and rails_join(box.frame.track, from, start.heading, to, box.levers)
+      and every other_name, other in box.trains { other_name == name or other.section != to }
+  }
+}
+
+pub spec fn is_one_lap_at_most(start: Train, sections: [Text]) -> Bool {
+  every i in 0..sections.size {
+    every j in 0..i { sections[i] != sections[j] and sections[j] != start.section }
+  }
+}
+
+// The train has made the journey, and the reason that it went no further is true.
+pub spec fn has_run(before: SignalBox, after: SignalBox, name: Str, journey: Journey) -> Bool {
+  start = before.trains.get(name) else return false
+  last = Train { ..start, section: reached(start, journey.sections, journey.sections.size) }
+  only_changes(before, after, name)
+    and journey.heading == start.heading
+    and is_route(before, name, start, journey.sections)
+    and is_one_lap_at_most(start, journey.sections)
+    and match journey.end {
+      :left => not after.trains.has(name) and may_leave(before, last)
+      :stopped(reason) => after.trains.get(name) == last
+        and not may_advance(after, name)
+        and explains_advance(after, name, reason)
+      :full_circle => after.trains.get(name) == last and journey.sections.last() == start.section
+    }
 }

@@ -2,7 +2,7 @@
 import ./frame { Frame }
 import ./locks { Lever, Levers, Lock, Setting, is_broken, meets_conditions, stands }
 import ./rules
-import ./track { is_cleared, joins_both_ways }
+import ./track { is_cleared, joins_both_ways, only_one_way_in }
 import ./trains { Heading, Train, Trains, occupant }
 
 pub type SignalBox {
@@ -31,6 +31,10 @@ pub type TrainRefusal =
   | buffers
   | signals_at_danger(List<Lever>)
   | points_against(Lever)
+
+// The sections that a running train entered, in order, and why it went no further.
+pub data Journey { heading: Heading, sections: List<Text>, end: JourneyEnd }
+pub type JourneyEnd = left | stopped(TrainRefusal) | full_circle
 
 pub fn SignalBox.new(take frame: Frame) -> SignalBox {
   proved require joins_both_ways(frame.track)
@@ -144,6 +148,56 @@ pub fn SignalBox.advance(edit self, name: Str) {
   match @next_section(train) {
     some(section) => @trains[name] = Train { section, heading: train.heading }
     none => @trains.retain((other, _) => other != name)
+  }
+}
+
+// Moves the train as far as it can go, or once round a circle. A run is only refused if the train
+// can't move at all.
+pub fn SignalBox.run(edit self, name: Str) -> Journey {
+  claim terminates
+  claim succeeds == rules.may_advance(old self, name)
+  claim if succeeds { rules.has_run(old self, self, name, result) }
+  claim if fails refusal {
+    identical(self, old self) and rules.explains_advance(self, name, refusal)
+  }
+
+  Train { section: first, heading } = @trains.get(name) else fail TrainRefusal.no_such_train
+  spec start = @trains[name]
+  spec entrances = if heading is :down { @frame.track.up_ends } else { @frame.track.down_ends }
+  var visited = Set.of([first]), sections = List<Text>()
+  loop {
+    decreases entrances.keys().count(section => not visited.has(section))
+    invariant rules.only_changes(old self, self, name)
+    invariant if sections.is_empty() {
+      identical(self, old self)
+    } else {
+      rules.may_advance(old self, name)
+    }
+
+    invariant @trains.get(name) is some(now)
+      and now.heading == start.heading
+      and now.section == rules.reached(start, sections, sections.size)
+    invariant rules.is_route(old self, name, start, sections)
+    invariant every section in visited {
+      any step in 0..=sections.size { section == rules.reached(start, sections, step) }
+    }
+
+    invariant visited.has(start.section) and every section in sections { visited.has(section) }
+    invariant rules.is_one_lap_at_most(start, sections) and not sections.has(start.section)
+
+    @advance(name) catch refusal {
+      if sections.is_empty() { fail refusal }
+      return Journey { heading, sections, end: :stopped(refusal) }
+    }
+
+    train = @trains.get(name) else return Journey { heading, sections, end: :left }
+
+    // Each step enters a section that's listed, and that the train hasn't entered before.
+    proof only_one_way_in(@frame.track, heading, train.section, @levers)
+    prove not sections.has(train.section)
+    prove entrances.has(train.section)
+    sections.push(train.section)
+    if not visited.add(train.section) { return Journey { heading, sections, end: :full_circle } }
   }
 }
 

@@ -193,3 +193,21 @@ spec fn is_set_for(points: Points, section: Str, levers: Levers) -> Bool {
   (stands(levers, points.lever, :normal) and points.normal == section)
     or (stands(levers, points.lever, :reversed) and points.reversed == section)
 }
+
+// As the points lie, only one section leads into another. So the first section that a train comes
+// to twice is the one that it started from.
+pub proof fn only_one_way_in(track: Track, heading: Heading, to: Str, levers: Levers) {
+  require joins_both_ways(track)
+  claim every from: Text {
+    if rails_join(track, from, heading, to, levers) { entrance(track, to, heading) is not none }
+  }
+
+  claim every one: Text {
+    every other: Text {
+      if rails_join(track, one, heading, to, levers)
+          and rails_join(track, other, heading, to, levers) {
+        one == other
+      }
+    }
+  }
+}

@@ -3,8 +3,8 @@ import ./commands
 import ./frame { Frame }
 import ./hints { Hint }
 import ./locks { Lever, Lock, Position, Setting }
-import ./signal_box { LeverRefusal, SignalBox, TrainRefusal }
-import ./trains { occupant }
+import ./signal_box { Journey, LeverRefusal, SignalBox, TrainRefusal }
+import ./trains { Heading, occupant }
 
 fn lever_name(frame: Frame, lever: Lever) -> Text {
   if frame.labels.get(lever) is some(label) and not label.is_empty() {
@@ -78,9 +78,24 @@ pub fn hint_text(hint: Hint) -> Text {
   }
 }
 
+fn train_at(name: Str, section: Str, heading: Heading) -> Text {
+  "{name} is at {section}, heading {heading.name}."
+}
+
 pub fn train_state(box: SignalBox, name: Str) -> Text {
   train = box.trains.get(name) else return "{name} has left."
-  "{name} is at {train.section}, heading {train.heading.name}."
+  train_at(name, train.section, train.heading)
+}
+
+// `box` is as the journey left it.
+pub fn journey_lines(box: SignalBox, name: Str, journey: Journey) -> List<Text> {
+  ending = match journey.end {
+    :left => train_state(box, name)
+    :stopped(reason) => "{name} stops: {train_reason(box, reason)}."
+    :full_circle => "{name} stops: it has come full circle."
+  }
+
+  journey.sections.map(section => train_at(name, section, journey.heading)) + [ending]
 }
 
 // Says why the train can't move, or be placed.
