@@ -50,6 +50,9 @@ fn run_moves(take frame: Frame, moves: cli.File?) -> u8 {
 }
 
 fn answer_line(edit practice: Practice, line: [u8]) {
+  // A line with a mistake is skipped whole.
+  claim if fails { identical(practice, old practice) }
+
   text = line.utf8() else fail Mistake { message: "the line isn't UTF-8 text" }
   for command in commands.parse_line(text) {
     for answer in practice.answer(command) { Console.print(printf.replace_control_chars(answer)) }

@@ -3,7 +3,8 @@ import ./commands { Command }
 import ./frame { Frame }
 import ./hints
 import ./locks { Setting }
-import ./signal_box { SignalBox, TrainRefusal }
+import ./rules
+import ./signal_box { Journey, SignalBox, TrainRefusal }
 import ./track { joins_both_ways }
 import ./wording
 
@@ -15,8 +16,39 @@ pub fn Practice.new(take frame: Frame) -> Practice {
   Practice { box: SignalBox(frame) }
 }
 
+spec fn is_allowed(box: SignalBox, command: Command) -> Bool {
+  match command {
+    :lever(move) => rules.may_throw(box, move)
+    :place(name, train) => rules.may_place(box, name, train)
+    :advance(name) | :run(name) => rules.may_advance(box, name)
+    :turn(name) => box.trains.has(name)
+    :show | :help => true
+  }
+}
+
+spec fn is_carried_out(before: SignalBox, after: SignalBox, command: Command) -> Bool {
+  match command {
+    :lever(move) => rules.has_thrown(before, after, move)
+    :place(name, train) => rules.has_placed(before, after, name, train)
+    :advance(name) => rules.has_advanced(before, after, name)
+    :run(name) => any journey: Journey { rules.has_run(before, after, name, journey) }
+    :turn(name) => rules.has_turned(before, after, name)
+    :show | :help => identical(after, before)
+  }
+}
+
 // Returns the lines of the answer.
 pub fn Practice.answer(edit self, command: Command) -> List<Text> {
+  claim if is_allowed(old @box, command) {
+    is_carried_out(old @box, @box, command) and @has_refused == old @has_refused
+  } else {
+    identical(@box, old @box) and @has_refused
+  }
+
+  // However it's worded, an answer can't pass off a refusal as a move that was made.
+  claim is_allowed(old @box, command)
+    or (result.first() is some(line) and line.starts_with("Can't "))
+
   match command {
     :lever(move) => @move_lever(move)
     :place(name, train) => @move_train("place", name, (edit box) => box.place(name, train))
