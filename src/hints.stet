@@ -1,5 +1,6 @@
 // Searches briefly for moves that would free a lever.
 import ./locks { Lever, Setting }
+import ./rules
 import ./signal_box { LeverRefusal, SignalBox, TrainRefusal }
 import ./trains { Train, occupant }
 
@@ -21,10 +22,34 @@ type Strategy =
 // How many moves each strategy tries before it gives up.
 const brief = 30_000
 
+// The rules allow the move, and it takes the box from one state to the other.
+spec fn is_legal_step(before: SignalBox, move: Move, after: SignalBox) -> Bool {
+  opaque
+  match move {
+    :lever(setting) => rules.may_throw(before, setting) and rules.has_thrown(before, after, setting)
+    :advance(name) => rules.has_advanced(before, after, name)
+    :turn(name) => rules.has_turned(before, after, name)
+  }
+}
+
+spec fn is_legal_path(start: SignalBox, moves: [Move], end: SignalBox) -> Bool {
+  last = moves.last() else return identical(end, start)
+  any before: SignalBox {
+    is_legal_path(start, moves[..moves.size - 1], before) and is_legal_step(before, last, end)
+  }
+}
+
+// Each move is legal in its turn, and then so is the goal.
+spec fn is_way_to(start: SignalBox, moves: [Move], goal: Setting) -> Bool {
+  any end: SignalBox {
+    is_legal_path(start, moves, end) and rules.may_throw(end, goal)
+  }
+}
+
 // `goal` is a move that the box has refused.
 pub fn find(box: SignalBox, goal: Setting, max_tries: Int = brief) -> Hint {
   // A suggestion is legal at every step, and frees the lever.
-  claim if result is :moves(moves) { frees(box, moves, goal) }
+  claim if result is :moves(moves) { is_way_to(box, moves, goal) }
 
   for strategy in Strategy.all {
     match search(box, goal, strategy, max_tries) {
@@ -42,8 +67,12 @@ pub fn find(box: SignalBox, goal: Setting, max_tries: Int = brief) -> Hint {
 
 // Says whether the box would allow each of the moves in turn, and then the goal.
 fn frees(box: SignalBox, moves: [Move], goal: Setting) -> Bool {
+  claim if result { is_way_to(box, moves, goal) }
+
   var trial = copy box
-  for move in moves {
+  for index, move in moves {
+    invariant is_legal_path(box, moves[..index], trial)
+
     make(edit trial, move) catch _ { return false }
   }
 
@@ -51,6 +80,8 @@ fn frees(box: SignalBox, moves: [Move], goal: Setting) -> Bool {
 }
 
 fn make(edit box: SignalBox, move: Move) {
+  claim if succeeds { is_legal_step(old box, move, box) }
+
   match move {
     :lever(setting) => box.move_lever(setting)
     :advance(name) => box.advance(name)
@@ -67,9 +98,13 @@ data Node { box: SignalBox, path: List<Move>, rank: (Int, Int) }
 fn comes_first(a: Node, b: Node) -> Bool { a.rank < b.rank }
 
 fn search(start: SignalBox, goal: Setting, strategy: Strategy, max_tries: Int) -> Outcome {
+  claim if result is :found(moves) { is_way_to(start, moves, goal) }
+
   var waiting = Heap<Node>(), seen = Set.of([state_key(start)]), tries = 0
   waiting.push(Node { box: start, path: [], rank: (0, 0) }, comes_first)
   while waiting.pop(comes_first) is some(node) {
+    invariant every each in waiting.items() { is_legal_path(start, each.path, each.box) }
+
     if tries >= max_tries { return :out_of_tries }
     step = take_step(node.box, goal, strategy)
     tries += step.tries
@@ -77,6 +112,8 @@ fn search(start: SignalBox, goal: Setting, strategy: Strategy, max_tries: Int) -
     // Each move that was wanted counts double, so that progress outweighs the move that made it.
     cost = node.path.size + if strategy is :greedy { 2 * step.tries } else { 0 }
     for (move, box) in take step.reached {
+      invariant every each in waiting.items() { is_legal_path(start, each.path, each.box) }
+
       if not seen.put(state_key(box)) { continue }
       path = node.path + [move]
       if box.lever_refusal(goal) is none { return :found(path) }
@@ -92,10 +129,14 @@ data Step { reached: List<(Move, SignalBox)>, tries: Int }
 
 // Tries the goal, then whatever would lift its refusal, then whatever would lift theirs, and so on.
 fn take_step(from: SignalBox, goal: Setting, strategy: Strategy) -> Step {
+  claim every (move, box) in result.reached { is_legal_step(from, move, box) }
+
   var wanted = Set.of([Move.lever(goal)])
   if strategy is :exhaustive { wanted.extend(every_move(from)) }
   var reached = List<(Move, SignalBox)>(), tries = 0
   while tries < wanted.size {
+    invariant every (made, box) in reached { is_legal_step(from, made, box) }
+
     move = copy wanted.key_at(tries)
     tries += 1
     var box = copy from
