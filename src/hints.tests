@@ -68,6 +68,55 @@ test "a detour is found, through a lever that isn't in the way at first" {
   expect find(box, pull(1)) == :moves([:lever(put_back(3)), :lever(pull(2))])
 }
 
+test "a train is sent away early, if it would be shut in by the time that it's in the way" {
+  var box = box_of(3, """
+    track buffers to a to outside
+    signal 3 stops down trains at a
+    1 released by 2
+    2 locks 3
+    train at a holds 1 when 2 reversed
+    """)
+  box.place("goods", Train { section: "a", heading: :down })
+  expect find(box, pull(1))
+    == :moves([:lever(pull(3)), :advance("goods"), :lever(put_back(3)), :lever(pull(2))])
+}
+
+// A large frame is too much for the exhaustive search, so these rely on the other two.
+test "a train's way off the points is cleared, in a large frame" {
+  var box = box_of(180, """
+    points 1 a to b or spur
+    points 2 x or b to c
+    track outside to a
+    track outside to x
+    track spur to buffers
+    track c to outside
+    2 released by 3
+    """)
+  box.place("goods", Train { section: "a", heading: :down })
+  box.place("pilot", Train { section: "b", heading: :down })
+  expect find(box, pull(1))
+    == :moves([:lever(pull(3)), :lever(pull(2)), :advance("pilot"), :advance("goods")])
+}
+
+test "a train that can't be sent on is turned back, in a large frame" {
+  var box = box_of(180, """
+    track outside to a to b to c to outside
+    signal 1 stops down trains at b
+    signal 2 stops up trains at b
+    2 released by 3
+    3 released by 4
+    train at b holds 1
+    """)
+  box.place("goods", Train { section: "b", heading: :down })
+  expect find(box, pull(1)) == :moves([
+    :turn("goods"),
+    :lever(pull(4)),
+    :lever(pull(3)),
+    :lever(pull(2)),
+    :advance("goods"),
+  ])
+}
+
 test "a long chain of releases is followed through a large frame" {
   chain = List.filled_by(40, i => "{i + 1} released by {i + 2}\n").join("")
   expect find(box_of(180, chain), pull(1))

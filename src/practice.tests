@@ -110,3 +110,8 @@ test "a refusal names the train that holds the lever" {
     "place goods at main heading down, pull 2, pull 1, replace 2, replace 1",
   ) == ["Replaced 1 (Home)."]
 }
+
+test "a search that gives up doesn't say that there's no way" {
+  frame = List.filled_by(30, i => "lever {i + 1}\n").join("") + "1 released by 2\n1 locks 2"
+  expect last_answer(frame, "pull 1").last() == "  A brief search found no way to free it."
+}
