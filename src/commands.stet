@@ -70,3 +70,19 @@ pub fn move_text(move: Move) -> Text {
 test "a lever's move reads back as it's written" (move: Setting) {
   expect parse_line("{move_text(:lever(move))}, show  # a comment") == [:lever(move), :show]
 }
+
+test "a train's move reads back as it's written, even if the train is named after a move" {
+  name: Text = each("goods", "pull", "Run", "7")
+  expect parse_line("{move_text(:turn(name))}, {move_text(:advance(name))}, help")
+    == [:turn(name), :advance(name), :help]
+}
+
+test "a move that's cut short or has no heading is a mistake" {
+  (line, message) = each(
+    ("advance", "expected a train's name, but the line ends"),
+    ("place goods at", "expected a section's name, but the line ends"),
+    ("place goods at a heading", "expected \"up\" or \"down\", but the line ends"),
+    ("place goods at a heading west", "expected \"up\" or \"down\", but found \"west\""),
+  )
+  expect parse_line(line) fails words.Mistake { message }
+}

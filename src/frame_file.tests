@@ -31,6 +31,11 @@ test "conditions go on every lock of their line" {
   ]
 }
 
+test "conditions may be a list with commas" {
+  expect parse(four_levers + "1 locks 2 when 3 reversed, 4 normal").locks
+    == parse(four_levers + "1 locks 2 when 3 reversed and 4 normal").locks
+}
+
 test "a mistake in a lever or a lock is explained" {
   expect mistake_in("lever 1 Again") == "there's already a lever 1"
   expect mistake_in("1 locks 9") == "there's no \"lever 9\" line above this one"
@@ -130,6 +135,38 @@ test "a mistake in the track is explained" {
   expect mistake_in("points 1 a to b or b") == "these points lead to b both ways"
   expect mistake_in("signal 1 stops down trains at a")
     == "no \"track\" or \"points\" line above this one has a"
+}
+
+test "whatever names a lever or a section comes after it" {
+  with_lever_9 = each(
+    "points 9 b to c or d",
+    "signal 9 stops up trains at a",
+    "train at a holds 9",
+    "9 locks 1",
+    "1 released by 2 or 9",
+    "1 holds 2 when 9 normal",
+  )
+  expect mistake_in("track a to b\n{with_lever_9}\nlever 9")
+    == "there's no \"lever 9\" line above this one"
+  expect mistake_in("train at a holds 1\ntrack a to b")
+    == "no \"track\" or \"points\" line above this one has a"
+}
+
+test "words that are left over aren't ignored" {
+  line = each("points 1 b to c or d", "signal 1 stops up trains at a", "train at a holds 1")
+  expect mistake_in("track a to b\n{line} now") == "expected nothing more, but found \"now\""
+}
+
+test "an end is only one thing, whichever is given first" {
+  ends: List<Text> = [
+    "track a to outside",
+    "track a to buffers",
+    "track a to b",
+    "points 1 a to c or d",
+  ]
+  (first, second) = (each(ends), each(ends))
+  if first == second { return }
+  expect mistake_in("{first}\n{second}") == "the down end of a already leads somewhere else"
 }
 
 test "a misspelled section shows up as loose ends" {

@@ -44,6 +44,15 @@ test "a mistyped line is skipped whole, and practice ends with 2" with scenarios
   })
 }
 
+test "a mistake outweighs a refusal, and the moves after a refusal on its line are made"
+    with scenarios {
+  with_tool(() => {
+    ended = run_command("box", input: "pull 9, pull 3\nyank 2\n")
+    expect ended.exit_code == 2
+      and ended.stdout == "Can't pull 9: there's no such lever.\nPulled 3.\n"
+  })
+}
+
 test "no move is made on a frame that's missing or has mistakes" with scenarios {
   with_tool(() => {
     expect run_command("x moves")

@@ -115,3 +115,7 @@ test "a search that gives up doesn't say that there's no way" {
   frame = List.filled_by(30, i => "lever {i + 1}\n").join("") + "1 released by 2\n1 locks 2"
   expect last_answer(frame, "pull 1").last() == "  A brief search found no way to free it."
 }
+
+test "help lists the moves" {
+  expect last_answer(junction, "help").join("\n") == commands.help
+}
