@@ -1,4 +1,6 @@
 // Searches briefly for moves that would free a lever.
+part proofs/hints
+
 import ./locks { Lever, Setting }
 import ./rules
 import ./signal_box { LeverRefusal, SignalBox, TrainRefusal }
@@ -25,6 +27,9 @@ const brief = 30_000
 // The rules allow the move, and it takes the box from one state to the other.
 spec fn is_legal_step(before: SignalBox, move: Move, after: SignalBox) -> Bool {
   opaque
+
+  claim if result { identical(after.frame, before.frame) }
+
   match move {
     :lever(setting) => rules.may_throw(before, setting) and rules.has_thrown(before, after, setting)
     :advance(name) => rules.has_advanced(before, after, name)
@@ -33,6 +38,8 @@ spec fn is_legal_step(before: SignalBox, move: Move, after: SignalBox) -> Bool {
 }
 
 spec fn is_legal_path(start: SignalBox, moves: [Move], end: SignalBox) -> Bool {
+  claim if result { identical(end.frame, start.frame) }
+
   last = moves.last() else return identical(end, start)
   any before: SignalBox {
     is_legal_path(start, moves[..moves.size - 1], before) and is_legal_step(before, last, end)
@@ -46,10 +53,19 @@ spec fn is_way_to(start: SignalBox, moves: [Move], goal: Setting) -> Bool {
   }
 }
 
+spec fn has_no_way_to(start: SignalBox, goal: Setting) -> Bool {
+  every moves: List<Move> { not is_way_to(start, moves, goal) }
+}
+
 // `goal` is a move that the box has refused.
 pub fn find(box: SignalBox, goal: Setting, max_tries: Int = brief) -> Hint {
+  proved require not rules.may_throw(box, goal)
+
   // A suggestion is legal at every step, and frees the lever.
   claim if result is :moves(moves) { is_way_to(box, moves, goal) }
+
+  // A trainee is never told to give up on a lever that could be freed.
+  claim if result is :impossible { has_no_way_to(box, goal) }
 
   for strategy in Strategy.all {
     match search(box, goal, strategy, max_tries) {
@@ -80,6 +96,7 @@ fn frees(box: SignalBox, moves: [Move], goal: Setting) -> Bool {
 }
 
 fn make(edit box: SignalBox, move: Move) {
+  claim succeeds == is_allowed(old box, move)
   claim if succeeds { is_legal_step(old box, move, box) }
 
   match move {
@@ -98,11 +115,20 @@ data Node { box: SignalBox, path: List<Move>, rank: (Int, Int) }
 fn comes_first(a: Node, b: Node) -> Bool { a.rank < b.rank }
 
 fn search(start: SignalBox, goal: Setting, strategy: Strategy, max_tries: Int) -> Outcome {
+  proved require not rules.may_throw(start, goal)
   claim if result is :found(moves) { is_way_to(start, moves, goal) }
+  claim if result is :out_of_moves and strategy is :exhaustive { has_no_way_to(start, goal) }
 
+  proof maps_go_by_entries()
   var waiting = Heap<Node>(), seen = Set.of([state_key(start)]), tries = 0
   waiting.push(Node { box: start, path: [], rank: (0, 0) }, comes_first)
+  proof alike_states(start, goal)
   while waiting.pop(comes_first) is some(node) {
+    invariant is_seen(seen, start)
+    invariant if strategy is :exhaustive {
+      is_accounted_for(start, goal, seen, waiting.items(), none)
+    }
+
     invariant every each in waiting.items() { is_legal_path(start, each.path, each.box) }
 
     if tries >= max_tries { return :out_of_tries }
@@ -111,16 +137,32 @@ fn search(start: SignalBox, goal: Setting, strategy: Strategy, max_tries: Int) -
 
     // Each move that was wanted counts double, so that progress outweighs the move that made it.
     cost = node.path.size + if strategy is :greedy { 2 * step.tries } else { 0 }
-    for (move, box) in take step.reached {
+    spec reached = step.reached
+    for index, (move, box) in take step.reached {
+      invariant is_seen(seen, start) and every (_, done) in reached[..index] { is_seen(seen, done) }
+      invariant if strategy is :exhaustive {
+        is_accounted_for(start, goal, seen, waiting.items(), node.box)
+      }
+
       invariant every each in waiting.items() { is_legal_path(start, each.path, each.box) }
 
-      if not seen.put(state_key(box)) { continue }
+      spec (added, had_seen, had_nodes) = (box, seen, waiting.items())
+      prove identical(added.frame, start.frame)
+      if not seen.put(state_key(box)) {
+        prove identical(seen, had_seen)
+        continue
+      }
+
       path = node.path + [move]
       if box.lever_refusal(goal) is none { return :found(path) }
       waiting.push(Node { box, path, rank: (cost, seen.size) }, comes_first)
+      proof adds_state(start, goal, node.box, added, had_seen, seen, had_nodes, waiting.items())
     }
+
+    proof explores(seen, node.box, reached)
   }
 
+  proof no_way_out(start, goal, seen)
   :out_of_moves
 }
 
@@ -131,10 +173,24 @@ data Step { reached: List<(Move, SignalBox)>, tries: Int }
 fn take_step(from: SignalBox, goal: Setting, strategy: Strategy) -> Step {
   claim every (move, box) in result.reached { is_legal_step(from, move, box) }
 
+  claim if strategy is :exhaustive { has_every_move(from, result.reached) }
+
   var wanted = Set.of([Move.lever(goal)])
   if strategy is :exhaustive { wanted.extend(every_move(from)) }
   var reached = List<(Move, SignalBox)>(), tries = 0
   while tries < wanted.size {
+    invariant if strategy is :exhaustive {
+      every move: Move {
+        if is_allowed(from, move) { wanted.has(move) }
+      }
+    }
+
+    invariant every at in 0..tries {
+      if is_allowed(from, wanted.key_at(at)) {
+        any (made, _) in reached { made == wanted.key_at(at) }
+      }
+    }
+
     invariant every (made, box) in reached { is_legal_step(from, made, box) }
 
     move = copy wanted.key_at(tries)
@@ -190,8 +246,12 @@ fn train_remedies(
   if strategy is :greedy { onward + [Move.turn(name)] } else { onward }
 }
 
+type StateKey = (List<Lever>, List<(Text, Train)>)
+
 // The trains are always in the order that they were placed in, but the levers need sorting.
-fn state_key(box: SignalBox) -> (List<Lever>, List<(Text, Train)>) {
+fn state_key(box: SignalBox) -> StateKey {
+  claim is_key_of(result, box)
+
   (box.levers.reversed.keys().sorted(), box.trains.map((name, train) => (name, train)))
 }
 
@@ -200,6 +260,10 @@ fn throw_over(box: SignalBox, lever: Lever) -> Move {
 }
 
 fn every_move(box: SignalBox) -> List<Move> {
+  claim every move: Move {
+    if is_allowed(box, move) { result.has(move) }
+  }
+
   box.frame.labels.map((lever, _) => throw_over(box, lever))
     + box.trains.map((name, _) => Move.advance(name))
     + box.trains.map((name, _) => Move.turn(name))

@@ -1,13 +1,21 @@
 // What each move means: when it's allowed, what it does, and when a reason for refusing it is true.
 // Claims are written in these terms. None of them runs, and none asks the box what it would do.
-import ./locks { Lever, Lock, Setting, has_hold_of, is_broken, stands }
+import ./locks { Lever, Levers, Lock, Setting, has_hold_of, is_broken, stands }
 import ./signal_box { Journey, LeverRefusal, SignalBox, TrainRefusal }
 import ./track { are_against, are_at_danger, is_cleared, listed_end, rails_join }
 import ./trains { Train }
 
+spec fn differ_only_in(a: Levers, b: Levers, moved: Lever) -> Bool {
+  every lever: Lever {
+    (a.reversed.has(lever) != b.reversed.has(lever)) == (lever == moved)
+  }
+}
+
 // Moving the lever would break the lock, or the lock has hold of it.
 pub spec fn really_holds(box: SignalBox, lock: Lock, lever: Lever) -> Bool {
-  is_broken(lock, box.levers.with_moved(lever)) or has_hold_of(lock, lever, box.levers, box.trains)
+  has_hold_of(lock, lever, box.levers, box.trains) or every next: Levers {
+    if differ_only_in(box.levers, next, lever) { is_broken(lock, next) }
+  }
 }
 
 pub spec fn stands_on_points(box: SignalBox, train: Train, lever: Lever) -> Bool {

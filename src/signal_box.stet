@@ -106,9 +106,7 @@ pub proof fn mutual_lock_works_both_ways(box: SignalBox, lock: Lock, pulled: Lev
   require meets_conditions(lock, box.levers)
   require every condition in lock.conditions { condition.lever != other }
   require stands(box.levers, pulled, :reversed)
-  claim if box.levers.with_moved(other) returns _ {
-    box.lever_refusal(Setting { lever: other, position: :reversed }) is not none
-  }
+  claim box.lever_refusal(Setting { lever: other, position: :reversed }) is not none
 }
 
 pub fn SignalBox.place(edit self, name: Str, train: Train) {

@@ -1,0 +1,186 @@
+// Why the exhaustive search is right when it runs out of moves: it has then seen every state that
+// can be reached, and the lever is held in each.
+part of hints
+
+// The boxes differ at most in the order of their levers and trains.
+spec fn is_alike(a: SignalBox, b: SignalBox) -> Bool {
+  identical(a.frame, b.frame)
+    and (every lever: Lever { a.levers.reversed.has(lever) == b.levers.reversed.has(lever) })
+    and every name: Text { a.trains.get(name) == b.trains.get(name) }
+}
+
+spec fn is_key_of(key: StateKey, box: SignalBox) -> Bool {
+  (every lever: Lever { key.0.has(lever) == box.levers.reversed.has(lever) }) and every name: Text {
+    every train: Train { key.1.has((name, train)) == (box.trains.get(name) == train) }
+  }
+}
+
+spec fn is_allowed(box: SignalBox, move: Move) -> Bool {
+  match move {
+    :lever(setting) => rules.may_throw(box, setting)
+    :advance(name) => rules.may_advance(box, name)
+    :turn(name) => box.trains.has(name)
+  }
+}
+
+proof fn alike_throws(a: SignalBox, b: SignalBox, move: Setting) {
+  require is_alike(a, b)
+  claim rules.may_throw(a, move) == rules.may_throw(b, move)
+}
+
+proof fn alike_allows(a: SignalBox, b: SignalBox, move: Move, after: SignalBox) {
+  require is_alike(a, b) and is_legal_step(b, move, after)
+  claim is_allowed(a, move)
+
+  if move is :lever(setting) { alike_throws(a, b, setting) }
+}
+
+proof fn alike_steps(
+  a: SignalBox,
+  b: SignalBox,
+  move: Move,
+  after_a: SignalBox,
+  after_b: SignalBox,
+) {
+  require is_alike(a, b) and is_legal_step(a, move, after_a) and is_legal_step(b, move, after_b)
+  claim is_alike(after_a, after_b)
+}
+
+// States with the same key are alike, and the lever is free in all of them or in none.
+proof fn alike_states(box: SignalBox, goal: Setting) {
+  claim every twin: SignalBox {
+    if is_alike(box, twin) { rules.may_throw(box, goal) == rules.may_throw(twin, goal) }
+  } by {
+    alike_throws(box, twin, goal)
+  }
+
+  claim every key: StateKey {
+    every twin: SignalBox {
+      if identical(box.frame, twin.frame) and is_key_of(key, box) {
+        is_key_of(key, twin) == is_alike(box, twin)
+      }
+    }
+  }
+}
+
+spec fn is_seen(seen: Set<StateKey>, box: SignalBox) -> Bool {
+  any key in seen { is_key_of(key, box) }
+}
+
+// Each legal move from this state leads to one that's been seen.
+spec fn is_explored(seen: Set<StateKey>, box: SignalBox) -> Bool {
+  every move: Move {
+    every after: SignalBox {
+      if is_legal_step(box, move, after) { is_seen(seen, after) }
+    }
+  }
+}
+
+// The lever is held in each state that's been seen, and each is explored or is still to be: it's
+// waiting among the nodes, or it's the current one.
+spec fn is_accounted_for(
+  start: SignalBox,
+  goal: Setting,
+  seen: Set<StateKey>,
+  nodes: [Node],
+  current: SignalBox?,
+) -> Bool {
+  opaque
+  every box: SignalBox {
+    if identical(box.frame, start.frame) and is_seen(seen, box) {
+      not rules.may_throw(box, goal)
+        and (is_explored(seen, box)
+          or (current is some(taken) and is_alike(taken, box))
+          or any node in nodes { is_alike(node.box, box) })
+    }
+  }
+}
+
+// A new state in which the lever is held is accounted for once it's waiting.
+proof fn adds_state(
+  start: SignalBox,
+  goal: Setting,
+  current: SignalBox,
+  added: SignalBox,
+  seen_before: Set<StateKey>,
+  seen: Set<StateKey>,
+  nodes_before: [Node],
+  nodes: [Node],
+) {
+  require identical(added.frame, start.frame) and not rules.may_throw(added, goal)
+  require every key in seen_before { seen.has(key) }
+  require every key in seen { seen_before.has(key) or is_key_of(key, added) }
+  require every earlier in nodes_before {
+    any node in nodes { identical(node.box, earlier.box) }
+  }
+
+  require any node in nodes { identical(node.box, added) }
+  claim if is_accounted_for(start, goal, seen_before, nodes_before, current) {
+    is_accounted_for(start, goal, seen, nodes, current)
+  }
+
+  alike_states(added, goal)
+  prove every box: SignalBox {
+    if is_seen(seen_before, box) { is_seen(seen, box) }
+  }
+
+  prove every box: SignalBox {
+    if is_explored(seen_before, box) { is_explored(seen, box) }
+  }
+
+  prove every box: SignalBox {
+    if identical(box.frame, start.frame) and is_seen(seen, box) {
+      is_seen(seen_before, box) or is_alike(added, box)
+    }
+  }
+}
+
+// Each move that's allowed is among those that were made.
+spec fn has_every_move(from: SignalBox, reached: [(Move, SignalBox)]) -> Bool {
+  every move: Move {
+    if is_allowed(from, move) {
+      any (made, _) in reached { made == move }
+    }
+  }
+}
+
+proof fn explores(seen: Set<StateKey>, from: SignalBox, reached: [(Move, SignalBox)]) {
+  require every (move, box) in reached { is_legal_step(from, move, box) and is_seen(seen, box) }
+  claim every twin: SignalBox {
+    every move: Move {
+      every after: SignalBox {
+        if has_every_move(from, reached)
+            and is_alike(from, twin)
+            and is_legal_step(twin, move, after) {
+          is_seen(seen, after)
+        }
+      }
+    }
+  } by {
+    alike_allows(from, twin, move, after)
+    if reached.first_where(step => step.0 == move) is some((_, box)) {
+      alike_steps(from, twin, move, box, after)
+    }
+  }
+}
+
+proof fn stays_among_seen(start: SignalBox, goal: Setting, seen: Set<StateKey>, moves: [Move]) {
+  require is_seen(seen, start) and is_accounted_for(start, goal, seen, [], none)
+  claim every end: SignalBox {
+    if is_legal_path(start, moves, end) { is_seen(seen, end) }
+  }
+
+  if moves.size > 0 { stays_among_seen(start, goal, seen, moves[..moves.size - 1]) }
+}
+
+proof fn no_way_out(start: SignalBox, goal: Setting, seen: Set<StateKey>) {
+  claim if is_seen(seen, start) and is_accounted_for(start, goal, seen, [], none) {
+    has_no_way_to(start, goal)
+  }
+
+  if is_seen(seen, start) and is_accounted_for(start, goal, seen, [], none) {
+    prove every moves: List<Move> { not is_way_to(start, moves, goal) } by {
+      stays_among_seen(start, goal, seen, moves)
+    }
+  }
+}
