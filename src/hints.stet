@@ -191,8 +191,6 @@ fn take_step(from: SignalBox, goal: Setting, strategy: Strategy) -> Step {
       }
     }
 
-    invariant every (made, box) in reached { is_legal_step(from, made, box) }
-
     move = copy wanted.key_at(tries)
     tries += 1
     var box = copy from

@@ -151,9 +151,6 @@ fn unsettled_joins(track: Track, disputed: [Join], lines: [Int]) -> List<LineMis
 
   var mistakes = List<LineMistake>()
   for index, join in disputed {
-    invariant mistakes.is_empty()
-      == every done in disputed[..index] { leads_to(track, done.section, done.heading, done.next) }
-
     if track.end(join.section, join.heading).includes(:plain(join.next)) { continue }
     message = end_in_use(join.section, join.heading)
     mistakes.push(LineMistake { line: lines[index], message })

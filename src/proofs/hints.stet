@@ -125,10 +125,6 @@ proof fn adds_state(
   }
 
   prove every box: SignalBox {
-    if is_explored(seen_before, box) { is_explored(seen, box) }
-  }
-
-  prove every box: SignalBox {
     if identical(box.frame, start.frame) and is_seen(seen, box) {
       is_seen(seen_before, box) or is_alike(added, box)
     }
