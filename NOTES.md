@@ -14,6 +14,8 @@
 4. Trains follow the points as they actually lie, and points never move under a train.
 5. A train never passes a signal at danger, or runs into another train.
 6. A suggested sequence is legal at every step, and frees the lever.
+7. The reason that's given for a train is true, and so is "No sequence of moves can free it".
+8. Track joins up both ways, so a train that's turned goes back the way it came.
 
 ## Other rules
 - Keywords may be in capitals, but the names of trains and sections have to match exactly.
@@ -21,10 +23,10 @@
   that lead nowhere are reported once there are no other mistakes.
 - A lock can't name the same lever twice, even in its conditions.
 - Since track has one down direction, it can form a circle, but not a triangle or a reversing loop.
-- Lines of track and points may come in any order. Two tracks may only meet where some line puts points.
 - A line of moves with a mistake is skipped whole, and practice goes on. A refusal doesn't stop the
   moves after it, even on the same line.
 - Moving a lever that doesn't exist, or to where it already is, is a refusal that names no lock.
+- If several things stop a train, one is named: signals first, then buffers or points, then a train.
 - A train fills one section, and may be placed in any empty one, whatever the signals show.
 - A signal stays off after a train has passed it, until its lever is replaced.
 - `run` only counts as refused if the train can't move at all. On a circle it stops after one lap.

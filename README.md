@@ -63,6 +63,7 @@ of every section have to lead somewhere, if only to `buffers` or `outside`.
 | `signal 1 stops down trains at a` | A down train can only leave a while 1 is reversed. Where several signals stand together, any one will do. |
 
 A crossover is two sets of points on one lever: `points 2 a to b or y` and `points 2 x or a to y`.
+Lines of track and points may come in any order, but two tracks can only meet at points.
 
 ### Locks
 
@@ -80,18 +81,39 @@ A list, as in `1 locks 2, 3 and 4`, makes a lock for each. Any lock may end with
 a condition is itself refused if moving it would leave a `locks` or a `released by` broken.
 
 ## What's proved, and what's tested
-These are proved for every frame, and however its levers and trains stand:
-- A refused move changes nothing. A move that's made changes only its own lever or train.
-- A lever moves exactly when nothing holds it. A refusal names every lock that holds it, and no other.
+The claims are written in the terms of [src/rules.stet](src/rules.stet), which says what each move
+means without calling the code that makes it. These are proved for every frame, and however its
+levers and trains stand:
+- A refused move changes nothing, and its answer begins with "Can't". A move that's made changes only
+  its own lever or train. That goes for every command, including `run`. A line with a mistake changes
+  nothing.
+- A lever moves exactly when it has somewhere to go and nothing holds it. If it's held, the refusal
+  has every lock that holds it and every train on its points, and no other.
 - No order of moves leaves a `locks` or a `released by` broken, and a mutual lock refuses whichever
   of its levers is pulled second.
+- A train is placed exactly when its name is new and the section exists and is empty.
 - A train advances exactly when the signals allow it and the points, as they lie, lead to an empty
   section or outside, and that's where it goes.
+- A `run` is refused exactly when an `advance` would be. Each of its steps keeps the same rules, and
+  it always ends: outside, where the train can go no further, or back at its start after one lap.
+- The reason that a train is refused or stops is true. The signals that are named are all those for
+  its section and heading, and are at danger. The points are set against it, or the other train is
+  where it would have gone. If there are several reasons, which one is given is only tested.
 - No two trains are ever in one section, and points never move under a train.
+- The track of any frame that's accepted joins up both ways. So a train that advances and is turned
+  at once can only go back the way it came, and only a signal can stop it.
+- A suggestion is legal at every step, and frees the lever. Each is also played on a copy of the box
+  before it's shown.
+- When the search says that no sequence can free a lever, no sequence of pulling, replacing,
+  advancing and turning can. The proof leaves out placing more trains, and assumes Stet's model of
+  Maps and Sets.
 
-Every suggestion is checked before it's shown, by playing it on a copy of the box: each step has to
-be allowed, and then the lever has to be free.
+The proofs begin once a frame or a move has been read, and end before a reason, a journey or a
+suggestion is put into words. So these are only tested:
+- That a good frame or move is accepted and means what this page says, and that mistakes are reported.
+- The rest of the wording, what `show` prints, and the exit codes.
+- That the search finds a way rather than giving up, which way it prefers, and how long it takes.
 
-The rest is only tested: reading frames and moves, the wording of answers, the reason that's given
-for a train, `run`, that the search finds a way, and that it's right when it says that there's none.
-Most of that is compared with a plain model, on generated frames.
+Most of that is compared with a plain model, which works out the answers to generated moves. Its
+frames have five levers, two trains, any layout of five sections, and locks with up to three
+conditions. test/large.sh runs a frame of 180 levers and a line of 100,000 sections.

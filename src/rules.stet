@@ -1,5 +1,6 @@
 // What each move means: when it's allowed, what it does, and when a reason for refusing it is true.
-// Claims are written in these terms. None of them runs, and none asks the box what it would do.
+// Claims are written in these terms. They mustn't call the code that they judge, or one slip would
+// change both.
 import ./locks { Lever, Levers, Lock, Setting, has_hold_of, is_broken, stands }
 import ./signal_box { Journey, LeverRefusal, SignalBox, TrainRefusal }
 import ./track { are_against, are_at_danger, is_cleared, listed_end, rails_join }
