@@ -98,3 +98,14 @@ test "two trains cross at Ashcombe" with scenarios {
       == CommandResult { exit_code: 1, stdout: crossing_output.utf8_lossy() }
   })
 }
+
+test "a line that ends in a bare CR doesn't swallow the lines after it" with scenarios {
+  files = [("box", "lever 1 Home\rlever 2\r1 locks 2\r"), ("moves", "# Practice\rpull 2\rpull 1\r")]
+  scenarios.run(main, autostart: false, files: files.map(x => (x.0, x.1.bytes)), () => {
+    expect run_command("box moves") == CommandResult {
+      exit_code: 1,
+      stdout: "Pulled 2.\nCan't pull 1 (Home):\n  \"1 locks 2\" (line 3): 2 is reversed.\n"
+        + "  To free it: replace 2\n",
+    }
+  })
+}
