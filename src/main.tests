@@ -109,3 +109,41 @@ test "a line that ends in a bare CR doesn't swallow the lines after it" with sce
     }
   })
 }
+
+// Whatever an editor may show as the end of a line.
+table LineBreak       | chars: Str {
+  lf                  | "\n"
+  cr_lf               | "\r\n"
+  cr                  | "\r"
+  vertical_tab        | "\u{b}"
+  form_feed           | "\u{c}"
+  next_line           | "\u{85}"
+  line_separator      | "\u{2028}"
+  paragraph_separator | "\u{2029}"
+}
+
+type LineBreaks = List<LineBreak> where it.size > 0
+
+// Uses the breaks in turn. A blank line gets a space, so that a CR and an LF can't run together.
+fn with_breaks(file: [u8], breaks: LineBreaks) -> List<u8> {
+  var text = ""
+  for index, line in file.utf8_lossy().lines() {
+    text.add(line.pad_end(1) + breaks[index % breaks.size].chars)
+  }
+
+  text.into_bytes()
+}
+
+test "every line is read and counted, however it ends" (breaks: LineBreaks) with scenarios {
+  files = [
+    ("box", with_breaks(ashcombe, breaks)),
+    ("moves", with_breaks(concat([crossing, "pull\n"]), breaks)),
+  ]
+  scenarios.run(main, autostart: false, files: files.map(x => (x.0, x.1[..])), () => {
+    expect run_command("box moves") == CommandResult {
+      exit_code: 2,
+      stdout: crossing_output.utf8_lossy(),
+      stderr: "moves, line 24: expected a lever's number, but the line ends\n",
+    }
+  })
+}
