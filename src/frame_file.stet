@@ -5,7 +5,7 @@ import ./frame { Frame }
 import ./locks { Lever, Lock, Position, Rule, Setting }
 import ./track { End, Points, Signal, Track, has_leg, joins_both_ways, leads_to }
 import ./trains { Heading }
-import ./words { Mistake, Words, without_comment }
+import ./words { Mistake, Words, with_plain_breaks, without_comment }
 
 pub data LineMistake { line: Int, message: Text }
 pub data BadFrame { mistakes: List<LineMistake> }
@@ -17,7 +17,8 @@ pub fn parse(text: Str) -> Frame {
   var frame = Frame {}, mistakes = List<LineMistake>()
   var section_lines = List<Int>()  // The line that first names each section.
   var disputed = List<Join>(), disputed_lines = List<Int>()
-  for index, line in text.trim_prefix("\u{feff}").lines() {
+  plain = with_plain_breaks(text).into_text() else panic("a line break is a whole character")
+  for index, line in plain.lines() {
     invariant if mistakes.is_empty() { accounts_agree(frame.track, disputed) }
 
     var words = Words(without_comment(line))

@@ -7,7 +7,7 @@ import ./frame { Frame }
 import ./frame_file { BadFrame }
 import ./practice { Practice }
 import ./track { joins_both_ways }
-import ./words { Mistake }
+import ./words { Mistake, with_plain_breaks }
 
 const some_move_refused: u8 = 1
 const bad_input: u8 = 2
@@ -37,11 +37,13 @@ fn run_moves(take frame: Frame, moves: cli.File?) -> u8 {
 
   loop {
     if is_typed { io.write_stdout("> ") }
-    line = input.read_line() else break
-    line_number += 1
-    answer_line(edit practice, line) catch mistake {
-      report_mistake(input.name, line_number, mistake.message)
-      has_mistake = true
+    lines = with_plain_breaks(input.read_line() else break)
+    for line in lines.split('\n') {
+      line_number += 1
+      answer_line(edit practice, line) catch mistake {
+        report_mistake(input.name, line_number, mistake.message)
+        has_mistake = true
+      }
     }
   }
 

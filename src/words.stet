@@ -10,6 +10,16 @@ pub type Words { rest: Str }
 
 const separators = ascii_set(" \t,")
 
+// An editor may show any of these as the end of a line. CR LF goes first, as it's only one.
+const line_breaks: List<Text> = ["\r\n", "\r", "\u{b}", "\u{c}", "\u{85}", "\u{2028}", "\u{2029}"]
+
+// Ends each line with LF, so that a comment or a label can't swallow the lines that follow it.
+pub fn with_plain_breaks(bytes: [u8]) -> List<u8> {
+  var plain = copy bytes
+  for line_break in line_breaks { plain = plain.replace(line_break, "\n") }
+  plain
+}
+
 pub fn without_comment(line: Str) -> Str { line.cut('#').0 }
 
 pub fn Words.new(line: Str) -> Words { Words { rest: line.trim_chars(separators) } }
