@@ -20,6 +20,10 @@ test "a list makes a lock for each lever, unless it's a choice" {
     == [:holds(1, 2, none), :holds(1, 3, Position.normal), :holds(1, 4, Position.reversed)]
 }
 
+test "a choice and a list aren't run together into one choice" {
+  expect mistake_in("1 released by 2 or 3, 4") == "put \"and\" and \"or\" on separate lines"
+}
+
 test "conditions go on every lock of their line" {
   conditions: List<Setting> = [
     Setting { lever: 3, position: :reversed },
