@@ -24,6 +24,31 @@ test "a choice and a list aren't run together into one choice" {
   expect mistake_in("1 released by 2 or 3, 4") == "put \"and\" and \"or\" on separate lines"
 }
 
+// "2, 3 or 4" is a choice of three, but a comma that comes after an "or" starts another
+// requirement.
+test "a list of releases means all of them or any of them, and is a mistake if it has both" {
+  var line = "1 released by 2", releases: List<Lever> = [2], needs_both = false, is_choice = false
+  for lever in 3..=each(3..=5) {
+    joint = each(" ", ", ", " and ", ", and ", " or ", ", or ")
+    line.add("{joint}{lever}")
+    releases.push(lever)
+    if joint.contains("or") {
+      is_choice = true
+    } else if joint.contains("and") or is_choice {
+      needs_both = true
+    }
+  }
+
+  text = "lever 5\n{line}"
+  if is_choice and needs_both {
+    expect mistake_in(text) == "put \"and\" and \"or\" on separate lines"
+  } else if is_choice {
+    expect rules_of(text) == [:released_by(1, releases)]
+  } else {
+    expect rules_of(text) == releases.map(release => Rule.released_by(1, [release]))
+  }
+}
+
 test "conditions go on every lock of their line" {
   conditions: List<Setting> = [
     Setting { lever: 3, position: :reversed },
