@@ -76,9 +76,12 @@ Lines of track and points may come in any order, but two tracks can only meet at
 | `1 holds 2 normal` | While 1 is reversed, 2 can be replaced but not pulled. `reversed` is the opposite. |
 | `train at a holds 2` | The same as `holds`, while a train is in section a. |
 
-A list, as in `1 locks 2, 3 and 4`, makes a lock for each. Any lock may end with conditions, as in
-`1 holds 2 when 3 reversed and 4 normal`, and is only in force while all of them are met. A lever in
-a condition is itself refused if moving it would leave a `locks` or a `released by` broken.
+A list, as in `1 locks 2, 3 and 4`, makes a lock for each. `1 released by 2, 3 or 4` is one choice of
+three, and anything else that 1 needs goes on a line of its own.
+
+Any lock may end with conditions, as in `1 holds 2 when 3 reversed and 4 normal`, and is only in force
+while all of them are met. A lever in a condition is itself refused if moving it would leave a `locks`
+or a `released by` broken.
 
 ## What's proved, and what's tested
 The claims are written in the terms of [src/rules.stet](src/rules.stet), which says what each move

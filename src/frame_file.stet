@@ -126,6 +126,8 @@ fn read_levers(frame: Frame, edit words: Words) -> LeverList {
       has_or = true
     } else if not words.is_at_number() {
       break
+    } else if has_or {
+      has_and = true  // "2, 3 or 4" is one choice, but "2 or 3, 4" is a choice and then 4.
     }
   }
 
