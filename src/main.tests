@@ -82,6 +82,21 @@ test "a train can't be given a name that can't be shown" with scenarios {
   })
 }
 
+test "whatever a train is named, a suggestion can be pasted back in" (drawn: Char) with scenarios {
+  odd = each(drawn, '\u{1b}', '\u{7f}', '\u{200f}')
+  with_tool(() => {
+    placing = "place g{odd}s at a heading up\n"
+    refused = run_command("line", input: "{placing}pull 1")
+    suggestion = refused.stdout.cut_text("To free it: ").1 else {
+      expect odd.is_unsafe_to_print() or odd is ' ' | ',' | '#'
+      expect refused.exit_code == 2
+      return
+    }
+
+    expect run_command("line", input: "{placing}{suggestion}pull 1").exit_code == 0
+  })
+}
+
 test "at a terminal, each move is answered as it's typed" with scenarios {
   with_tool(() => {
     process = start_command("box", has_terminal: true)
