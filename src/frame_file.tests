@@ -154,6 +154,7 @@ test "a mistake in the track is explained" {
   expect mistake_in("points 1 a to a or b") == "a can't lead to itself"
   expect mistake_in("track outside to buffers")
     == "expected a section's name, but found \"buffers\""
+  expect mistake_in("track a to b\u{200f}") == "expected a section's name, but found \"b\u{200f}\""
   expect mistake_in("track a to outside to b") == "expected nothing more, but found \"to\""
   expect mistake_in("track a to b\ntrack a to c")
     == "the down end of a already leads somewhere else"

@@ -62,9 +62,9 @@ pub fn Words.lever(edit self) -> Lever {
   lever
 }
 
-// Reads any word. `wanted` says what it names.
+// Reads any word that can be shown as it is, and so typed back in. `wanted` says what it names.
 pub fn Words.name(edit self, wanted: Str) -> Text {
-  if @is_empty() { fail @unexpected(wanted) }
+  if @is_empty() or @peek().chars.any(c => c.is_unsafe_to_print()) { fail @unexpected(wanted) }
   name: Text = @peek()
   @skip()
   name
