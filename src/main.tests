@@ -72,6 +72,13 @@ test "a label can't control the terminal" with scenarios {
   })
 }
 
+test "a mistake that's quoted can't hide what's printed after it" with scenarios {
+  with_tool(() => {
+    expect run_command("box", input: "pull \u{1b}[8m").stderr
+      == "standard input, line 1: expected a lever's number, but found \"\\x1b[8m\"\n"
+  })
+}
+
 test "a train can't be given a name that can't be shown" with scenarios {
   with_tool(() => {
     left_arrow = "\u{1b}[D"
