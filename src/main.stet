@@ -2,6 +2,7 @@
 import cli
 import io
 import printf
+import system
 import ./commands
 import ./frame { Frame }
 import ./frame_file { BadFrame }
@@ -21,7 +22,9 @@ data Options {
 Options is cli.Cli { frame as "FRAME", moves as "MOVES" }
 
 fn report_mistake(file: Str, line: Int, message: Str) {
-  io.print_error("{file}, line {line}: {message}")
+  // The message may quote anything, and print_error would let color codes through.
+  escaped = system.unquoted_line("{file}, line {line}: {message}")
+  io.print_error("{escaped}")
 }
 
 // Answers each line as it arrives, and returns the exit code.
