@@ -14,6 +14,7 @@ fn with_tool(scene: fn()) {
     ("moves", "pull 1\nreplace 1\n"),
     ("bad", "lever 1\n1 locks 2\nlever one\n"),
     ("odd", "lever 1 \u{1b}[2JHome"),
+    ("columns", "lever\t1\tDown\thome"),
     ("line", "lever 1\ntrack outside to a to outside\ntrain at a holds 1"),
   ]
   scenarios.run(main, autostart: false, files: files.map(x => (x.0, x.1.bytes)), scene)
@@ -69,6 +70,12 @@ test "no move is made on a frame that's missing or has mistakes" with scenarios 
 test "a label can't control the terminal" with scenarios {
   with_tool(() => {
     expect run_command("odd", input: "pull 1").stdout == "Pulled 1 (\u{fffd}[2JHome).\n"
+  })
+}
+
+test "a tab in a label is shown as a space" with scenarios {
+  with_tool(() => {
+    expect run_command("columns", input: "pull 1").stdout == "Pulled 1 (Down home).\n"
   })
 }
 
