@@ -139,6 +139,14 @@ test "two trains cross at Ashcombe" with scenarios {
   })
 }
 
+test "a tab does for a space anywhere in a frame or a move" with scenarios {
+  (box, moves) = (ashcombe.replace(" ", "\t"), crossing.replace(" ", "\t"))
+  scenarios.run(main, autostart: false, files: [("box", box[..]), ("moves", moves[..])], () => {
+    expect run_command("box moves")
+      == CommandResult { exit_code: 1, stdout: crossing_output.utf8_lossy() }
+  })
+}
+
 test "a line that ends in a bare CR doesn't swallow the lines after it" with scenarios {
   files = [("box", "lever 1 Home\rlever 2\r1 locks 2\r"), ("moves", "# Practice\rpull 2\rpull 1\r")]
   scenarios.run(main, autostart: false, files: files.map(x => (x.0, x.1.bytes)), () => {
