@@ -21,6 +21,7 @@
 - Keywords may be in capitals, but the names of trains and sections have to match exactly.
   A name can't have a control character or a direction mark in it, since it couldn't be shown.
 - A line may end in LF, CR LF, CR, or any other of Unicode's line breaks, in a frame or among moves.
+  A tab counts as a space, even in a label.
 - A frame with mistakes runs no moves, and the first mistake on each of its lines is reported. Ends
   that lead nowhere are reported once there are no other mistakes.
 - A lock can't name the same lever twice, even in its conditions.

@@ -76,7 +76,8 @@ pub fn Words.heading(edit self) -> Heading {
   fail @unexpected("\"up\" or \"down\"")
 }
 
-pub fn Words.remainder(self) -> Text { @rest }
+// Returns the rest of the line, with a space for each tab.
+pub fn Words.remainder(self) -> Text { @rest.replace("\t", " ") }
 
 test "words are separated by spaces and commas" {
   var words = Words(without_comment("  Pull 1,2 ,\t3 # 4"))
