@@ -12,6 +12,7 @@ pub type Practice { box: SignalBox, pub readonly has_refused: Bool = false }
 
 pub fn Practice.new(take frame: Frame) -> Practice {
   proved require joins_both_ways(frame.track)
+  claim rules.is_at_start(result.box, old frame) and not result.has_refused
 
   Practice { box: SignalBox(frame) }
 }

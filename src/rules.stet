@@ -1,10 +1,18 @@
 // What each move means: when it's allowed, what it does, and when a reason for refusing it is true.
 // Claims are written in these terms. They mustn't call the code that they judge, or one slip would
 // change both.
+import ./frame { Frame }
 import ./locks { Lever, Levers, Lock, Setting, has_hold_of, is_broken, stands }
 import ./signal_box { Journey, LeverRefusal, SignalBox, TrainRefusal }
 import ./track { are_against, are_at_danger, is_cleared, listed_end, rails_join }
 import ./trains { Train }
+
+// The box has the whole of this frame, with every lever normal and no trains.
+pub spec fn is_at_start(box: SignalBox, frame: Frame) -> Bool {
+  identical(box.frame, Frozen.of(frame))
+    and (every lever: Lever { stands(box.levers, lever, :normal) })
+    and box.trains.is_empty()
+}
 
 spec fn differ_only_in(a: Levers, b: Levers, moved: Lever) -> Bool {
   every lever: Lever {

@@ -38,6 +38,7 @@ pub type JourneyEnd = left | stopped(TrainRefusal) | full_circle
 
 pub fn SignalBox.new(take frame: Frame) -> SignalBox {
   proved require joins_both_ways(frame.track)
+  claim rules.is_at_start(result, old frame)
 
   SignalBox { frame: Frozen.of(frame), levers: Levers {}, trains: Map() }
 }
