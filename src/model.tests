@@ -244,13 +244,17 @@ fn suggestible() -> List<Action> {
     + Name.all.map(name => Action.turn(name))
 }
 
+// This places trains too, which the search and its proof leave out. One heading will do, as they
+// turn.
 fn Model.can_ever(self, world: World, goal: Action) -> Bool {
+  placings = Name.all.flat_map(name => Place.all.map(at => Action.place(name, at, true)))
+  actions = suggestible() + placings
   var reached = Set.of([self]), done = 0
   while done < reached.size {
     model = copy reached.key_at(done)
     done += 1
     if model.if_allowed(world, goal) is not none { return true }
-    reached.extend(suggestible().filter_map(action => model.if_allowed(world, action)))
+    reached.extend(actions.filter_map(action => model.if_allowed(world, action)))
   }
 
   false
