@@ -198,7 +198,7 @@ fn take_step(from: SignalBox, goal: Setting, strategy: Strategy) -> Step {
       wanted.extend(match (move, refusal) {
         (:lever(setting), LeverRefusal(why)) => lever_remedies(from, setting.lever, why)
         (:advance(name), TrainRefusal(why)) => train_remedies(from, name, why, strategy)
-        else => []
+        else => panic("a train that's there can always be turned")
       })
 
       continue
@@ -214,7 +214,8 @@ fn lever_remedies(box: SignalBox, lever: Lever, refusal: LeverRefusal) -> List<M
   :held(holding, on_points) = refusal else return []
   var moves = on_points.map(name => Move.advance(name))
   for lock in holding {
-    if lock.rule is :train_holds(section, _, _) and occupant(box.trains, section) is some(name) {
+    if lock.rule is :train_holds(section, _, _) {
+      name = occupant(box.trains, section) else panic("this lock only holds while a train is there")
       moves.push(:advance(name))
     }
 
@@ -237,7 +238,8 @@ fn train_remedies(
     :points_against(lever) => [throw_over(box, lever)]
     :occupied(_, other) => [:advance(other)]
     :buffers => return [:turn(name)]
-    :no_such_train | :name_in_use | :no_such_section(_) => return []
+    :no_such_train | :name_in_use | :no_such_section(_) =>
+      panic("a search only advances trains that are there")
   }
 
   // A signaller would rather send a train on than back, so that's only tried as a last resort.

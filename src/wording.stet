@@ -40,7 +40,8 @@ pub fn lock_text(lock: Lock) -> Text {
 // Quotes the lock, and says how its train and its other levers stand.
 fn lock_reason(box: SignalBox, lock: Lock, lever: Lever) -> Text {
   var facts = List<Text>()
-  if lock.rule is :train_holds(section, _, _) and occupant(box.trains, section) is some(train) {
+  if lock.rule is :train_holds(section, _, _) {
+    train = occupant(box.trains, section) else panic("this lock only holds while a train is there")
     facts.push("{train} is at {section}")
   }
 
