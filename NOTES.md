@@ -6,6 +6,13 @@
   the bars of a real frame would jam, and as the lock would otherwise be broken.
 - **May a suggestion move trains?** The spec says only "moves". It may, since nothing else frees a lever
   that a train holds.
+- **Should `1 holds 2 and 3 normal` hold both levers normal?** The position goes with 3 alone, and 2 is
+  held either way. An instructor may mean it for both, and nothing warns them. It could be read that
+  way, or be a mistake unless every lever in the list has a position or none does.
+- **Is the search too brief for a large frame?** If a way begins with a move that has no bearing on
+  what's in the way yet, it's only found by trying every lever, related or not. So two moves can be
+  missed among 180 levers, and four among 30. Trying only the levers that are linked to the refused
+  one would see further, but "No sequence of moves can free it" would need a new proof.
 
 ## Rules that must always hold
 1. A refused move changes nothing.

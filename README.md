@@ -77,7 +77,9 @@ Lines of track and points may come in any order, but two tracks can only meet at
 | `train at a holds 2` | The same as `holds`, while a train is in section a. |
 
 A list, as in `1 locks 2, 3 and 4`, makes a lock for each. `1 released by 2, 3 or 4` is one choice of
-three, and anything else that 1 needs goes on a line of its own.
+three, and anything else that 1 needs goes on a line of its own. In a list after `holds`, each lever
+has its own position, so `1 holds 2 and 3 normal` holds 2 either way. To hold both normal, write
+`1 holds 2 normal and 3 normal`.
 
 Any lock may end with conditions, as in `1 holds 2 when 3 reversed and 4 normal`, and is only in force
 while all of them are met. A lever in a condition is itself refused if moving it would leave a `locks`
@@ -87,6 +89,7 @@ or a `released by` broken.
 The claims are written in the terms of [src/rules.stet](src/rules.stet), which says what each move
 means without calling the code that makes it. These are proved for every frame, and however its
 levers and trains stand:
+- Practice starts on the frame that was read, with every lever normal and no trains.
 - A refused move changes nothing, and its answer begins with "Can't". A move that's made changes only
   its own lever or train. That goes for every command, including `run`. A line with a mistake changes
   nothing.
@@ -108,14 +111,16 @@ levers and trains stand:
 - A suggestion is legal at every step, and frees the lever. Each is also played on a copy of the box
   before it's shown.
 - When the search says that no sequence can free a lever, no sequence of pulling, replacing,
-  advancing and turning can. The proof leaves out placing more trains, and assumes Stet's model of
-  Maps and Sets.
+  advancing and turning can. That placing more trains can't either is only tested. The proof
+  assumes Stet's model of Maps and Sets.
 
 The proofs begin once a frame or a move has been read, and end before a reason, a journey or a
 suggestion is put into words. So these are only tested:
 - That a good frame or move is accepted and means what this page says, and that mistakes are reported.
+- That each move that's typed is tried once, in its turn.
 - The rest of the wording, what `show` prints, and the exit codes.
 - That the search finds a way rather than giving up, which way it prefers, and how long it takes.
+  On a large frame it can miss a way of just a few moves, so giving up doesn't mean that there's none.
 
 Most of that is compared with a plain model, which works out the answers to generated moves. Its
 frames have five levers, two trains, any layout of five sections, and locks with up to three
