@@ -1,5 +1,5 @@
 // These tests run the real main on a simulated machine.
-import server/scenarios { CommandResult, becomes_true, run_command, start_command }
+import server/scenarios { CommandResult, becomes_true, run_command, start_command, write_file }
 
 const small_frame = """
   lever 1 Home
@@ -63,6 +63,74 @@ test "no move is made on a frame that's missing or has mistakes" with scenarios 
       exit_code: 2,
       stderr: "bad, line 2: there's no \"lever 2\" line above this one\n"
         + "bad, line 3: expected a lever's number, but found \"one\"\n",
+    }
+  })
+}
+
+fn run_frame(frame: Str, moves: Str) -> CommandResult {
+  write_file("box.frame", frame)
+  run_command("box.frame", input: moves)
+}
+
+const three_levers = "lever 1\nlever 2\nlever 3\n"
+
+test "no move is made if only some of a list of held levers have a position" with scenarios {
+  (lines, moves, line_number) = each(
+    ("1 holds 2 and 3 normal\n", "pull 2, pull 3, pull 1\nreplace 3\nreplace 2\n", 4),
+    ("1 holds 2 normal and 3\n", "pull 1\n", 4),
+    ("lever 4\n1 holds 2 normal, 3 and 4 reversed\n", "pull 1\n", 5),
+    (
+      "lever 4\ntrack outside to a to outside\ntrain at a holds 1, 2, 3 reversed when 4 normal\n",
+      "show\n",
+      6,
+    ),
+  )
+  with_tool(() => {
+    expect run_frame(three_levers + lines, moves) == CommandResult {
+      exit_code: 2,
+      stderr: "box.frame, line {line_number}: "
+        + "give every lever in the list a position, or use separate lines\n",
+    }
+  })
+}
+
+test "a list can hold each of its levers normal" with scenarios {
+  frame = three_levers + "1 holds 2 normal and 3 normal\n"
+  moves = "pull 2, pull 3, pull 1\nreplace 3\nreplace 2\npull 2\n"
+  with_tool(() => {
+    expect run_frame(frame, moves) == CommandResult {
+      exit_code: 1,
+      stdout: "Pulled 2.\nPulled 3.\nPulled 1.\nReplaced 3.\nReplaced 2.\nCan't pull 2:\n"
+        + "  \"1 holds 2 normal\" (line 4): 1 is reversed.\n  To free it: replace 1\n",
+    }
+  })
+}
+
+test "a position after \"when\" belongs to the condition, and not to the list" with scenarios {
+  frame = three_levers + "lever 4\n1 holds 2 and 3 when 4 normal\n"
+  moves = "pull 3, pull 1\nreplace 3\npull 4\npull 2, replace 3\n"
+  with_tool(() => {
+    expect run_frame(frame, moves) == CommandResult {
+      exit_code: 1,
+      stdout: "Pulled 3.\nPulled 1.\nCan't replace 3:\n"
+        + "  \"1 holds 3 when 4 normal\" (line 5): 1 is reversed, and 4 is normal.\n"
+        + "  To free it: replace 1\nPulled 4.\nPulled 2.\nReplaced 3.\n",
+    }
+  })
+}
+
+test "the positions in a list may differ, and another line may give none" with scenarios {
+  frame = three_levers
+    + "track outside to a to outside\ntrain at a holds 1 normal, 2 reversed\ntrain at a holds 3\n"
+  moves = "place goods at a heading down\npull 2\nreplace 2\npull 1\npull 3\n"
+  ending = "goods is at a.\n  To free it: advance goods\n"
+  with_tool(() => {
+    expect run_frame(frame, moves) == CommandResult {
+      exit_code: 1,
+      stdout: "goods is at a, heading down.\nPulled 2.\n"
+        + "Can't replace 2:\n  \"train at a holds 2 reversed\" (line 5): {ending}"
+        + "Can't pull 1:\n  \"train at a holds 1 normal\" (line 5): {ending}"
+        + "Can't pull 3:\n  \"train at a holds 3\" (line 6): {ending}",
     }
   })
 }
