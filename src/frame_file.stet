@@ -140,6 +140,11 @@ fn read_levers(frame: Frame, edit words: Words) -> LeverList {
 
 // 2 and 3 normal
 fn read_held(frame: Frame, edit words: Words) -> List<(Lever, Position?)> {
+  // In "2 and 3 normal", the position could be meant for 3 or for both.
+  claim if succeeds {
+    (every item in result { item.1 is none }) or (every item in result { item.1 is not none })
+  }
+
   var held = List<(Lever, Position?)>()
   loop {
     lever = read_known_lever(frame, edit words)

@@ -49,6 +49,32 @@ test "a list of releases means all of them or any of them, and is a mistake if i
   }
 }
 
+// Leaves out the line numbers.
+fn locking_of(lines: Str) -> List<(Rule, List<Setting>)> {
+  parse(four_levers + lines).locks.map(lock => (lock.rule, lock.conditions))
+}
+
+test "a list of held levers means a line for each, and is a mistake if only some have a position" {
+  holder = each("1", "train at a")
+  conditions = each("", " when 6 normal")
+  positions = List.filled_by(each(1..=4), _ => each("", " normal", " reversed"))
+  preamble: Text = "lever 5\nlever 6\ntrack outside to a to outside\n"
+  var as_list = "{preamble}{holder} holds ", as_lines = preamble
+  for index, position in positions {
+    held = "{index + 2}{position}"
+    if index > 0 { as_list.add(each(" ", ", ", " and ", ", and ")) }
+    as_list.add(held)
+    as_lines.add("{holder} holds {held}{conditions}\n")
+  }
+
+  as_list.add(conditions)
+  if positions.has("") and positions.any(position => position != "") {
+    expect mistake_in(as_list) == "give every lever in the list a position, or use separate lines"
+  } else {
+    expect locking_of(as_list) == locking_of(as_lines)
+  }
+}
+
 test "conditions go on every lock of their line" {
   conditions: List<Setting> = [
     Setting { lever: 3, position: :reversed },
