@@ -6,9 +6,6 @@
   the bars of a real frame would jam, and as the lock would otherwise be broken.
 - **May a suggestion move trains?** The spec says only "moves". It may, since nothing else frees a lever
   that a train holds.
-- **Should `1 holds 2 and 3 normal` hold both levers normal?** The position goes with 3 alone, and 2 is
-  held either way. An instructor may mean it for both, and nothing warns them. It could be read that
-  way, or be a mistake unless every lever in the list has a position or none does.
 - **Is the search too brief for a large frame?** If a way begins with a move that has no bearing on
   what's in the way yet, it's only found by trying every lever, related or not. So two moves can be
   missed among 180 levers, and four among 30. Trying only the levers that are linked to the refused
@@ -23,6 +20,8 @@
 6. A suggested sequence is legal at every step, and frees the lever.
 7. The reason that's given for a train is true, and so is "No sequence of moves can free it".
 8. Track joins up both ways, so a train that's turned goes back the way it came.
+9. A list after `holds` is accepted only if every lever has a position or none has, and then it means
+   the same as one line for each lever.
 
 ## Other rules
 - Keywords may be in capitals, but the names of trains and sections have to match exactly.

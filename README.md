@@ -77,9 +77,12 @@ Lines of track and points may come in any order, but two tracks can only meet at
 | `train at a holds 2` | The same as `holds`, while a train is in section a. |
 
 A list, as in `1 locks 2, 3 and 4`, makes a lock for each. `1 released by 2, 3 or 4` is one choice of
-three, and anything else that 1 needs goes on a line of its own. In a list after `holds`, each lever
-has its own position, so `1 holds 2 and 3 normal` holds 2 either way. To hold both normal, write
-`1 holds 2 normal and 3 normal`.
+three, and anything else that 1 needs goes on a line of its own.
+
+In a list after `holds`, either every lever has its own position or none has. So `1 holds 2 and 3`
+and `1 holds 2 normal and 3 reversed` are good, but `1 holds 2 and 3 normal` is a mistake. To hold
+both normal, write `1 holds 2 normal and 3 normal`. To hold 2 either way, give it a line of its own.
+A position after `when` belongs to the condition, so `1 holds 2 and 3 when 4 normal` is good too.
 
 Any lock may end with conditions, as in `1 holds 2 when 3 reversed and 4 normal`, and is only in force
 while all of them are met. A lever in a condition is itself refused if moving it would leave a `locks`
@@ -114,9 +117,12 @@ levers and trains stand:
   advancing and turning can. That placing more trains can't either is only tested. The proof
   assumes Stet's model of Maps and Sets.
 
-The proofs begin once a frame or a move has been read, and end before a reason, a journey or a
-suggestion is put into words. So these are only tested:
+Of a list after `holds`, it's proved that the levers that are read all have a position, or none has.
+Otherwise the proofs begin once a frame or a move has been read, and end before a reason, a journey
+or a suggestion is put into words. So these are only tested:
 - That a good frame or move is accepted and means what this page says, and that mistakes are reported.
+  After `holds`, lists of up to four levers are tried with every mix of positions. Each has to be
+  a mistake or mean one line for each lever, as its positions call for.
 - That each move that's typed is tried once, in its turn.
 - The rest of the wording, what `show` prints, and the exit codes.
 - That the search finds a way rather than giving up, which way it prefers, and how long it takes.

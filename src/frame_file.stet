@@ -83,7 +83,7 @@ fn read_known_lever(frame: Frame, edit words: Words) -> Lever {
 
 // 1 locks 2 and 3
 // 1 released by 2 or 3
-// 1 holds 2 and 3 normal
+// 1 holds 2 normal and 3 reversed
 fn read_rules(frame: Frame, edit words: Words) -> List<Rule> {
   lever = read_known_lever(frame, edit words)
   if words.eat("locks") {
@@ -105,7 +105,7 @@ fn read_rules(frame: Frame, edit words: Words) -> List<Rule> {
   }
 }
 
-// train at platform holds 2 and 3 normal
+// train at platform holds 2 and 3
 fn read_train_rules(frame: Frame, edit words: Words) -> List<Rule> {
   words.keyword("at")
   section = read_known_section(frame.track, edit words)
@@ -138,7 +138,8 @@ fn read_levers(frame: Frame, edit words: Words) -> LeverList {
   LeverList { levers, is_choice: has_or }
 }
 
-// 2 and 3 normal
+// 2 and 3
+// 2 normal and 3 reversed
 fn read_held(frame: Frame, edit words: Words) -> List<(Lever, Position?)> {
   // In "2 and 3 normal", the position could be meant for 3 or for both.
   claim if succeeds {
@@ -148,7 +149,13 @@ fn read_held(frame: Frame, edit words: Words) -> List<(Lever, Position?)> {
   var held = List<(Lever, Position?)>()
   loop {
     lever = read_known_lever(frame, edit words)
-    held.push((lever, read_position(edit words)))
+    position = read_position(edit words)
+    if held.first() is some((_, first_position))
+        and (position is none) != (first_position is none) {
+      fail Mistake { message: "give every lever in the list a position, or use separate lines" }
+    }
+
+    held.push((lever, position))
     if not (words.eat("and") or words.is_at_number()) { return held }
   }
 }

@@ -16,8 +16,10 @@ test "a list makes a lock for each lever, unless it's a choice" {
   expect rules_of("1 locks 2, 3 and 4") == [:locks(1, 2), :locks(1, 3), :locks(1, 4)]
   expect rules_of("1 released by 2, 3") == [:released_by(1, [2]), :released_by(1, [3])]
   expect rules_of("1 released by 2, 3 or 4") == [:released_by(1, [2, 3, 4])]
-  expect rules_of("1 holds 2, 3 normal and 4 reversed")
-    == [:holds(1, 2, none), :holds(1, 3, Position.normal), :holds(1, 4, Position.reversed)]
+  expect rules_of("1 holds 2, 3 and 4")
+    == [:holds(1, 2, none), :holds(1, 3, none), :holds(1, 4, none)]
+  expect rules_of("1 holds 3 normal and 4 reversed")
+    == [:holds(1, 3, Position.normal), :holds(1, 4, Position.reversed)]
 }
 
 test "a choice and a list aren't run together into one choice" {
@@ -100,6 +102,8 @@ test "a mistake in a lever or a lock is explained" {
   expect mistake_in("1 released 2") == "expected \"by\", but found \"2\""
   expect mistake_in("1 released by 2 and 3 or 4") == "put \"and\" and \"or\" on separate lines"
   expect mistake_in("1 locks 2 when 3") == "expected \"normal\" or \"reversed\", but the line ends"
+  expect mistake_in("1 holds 2, 3 normal and 4 reversed")
+    == "give every lever in the list a position, or use separate lines"
   expect mistake_in("1 locks 1") == "this lock names 1 twice"
   expect mistake_in("1 holds 2 when 3 normal and 3 reversed") == "this lock names 3 twice"
 }
