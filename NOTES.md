@@ -1,16 +1,5 @@
 # Notes
 
-## Open questions
-- **Can the third lever of a conditional lock be held too?** With `1 locks 2 when 3 reversed`, 1 and 2
-  may both be pulled while 3 is normal. The spec doesn't say what pulling 3 does then. It's refused, as
-  the bars of a real frame would jam, and as the lock would otherwise be broken.
-- **May a suggestion move trains?** The spec says only "moves". It may, since nothing else frees a lever
-  that a train holds.
-- **Is the search too brief for a large frame?** If a way begins with a move that has no bearing on
-  what's in the way yet, it's only found by trying every lever, related or not. So two moves can be
-  missed among 180 levers, and four among 30. Trying only the levers that are linked to the refused
-  one would see further, but "No sequence of moves can free it" would need a new proof.
-
 ## Rules that must always hold
 1. A refused move changes nothing.
 2. A refusal names a lock that really holds the lever, and a lever that nothing holds moves.
@@ -31,6 +20,8 @@
 - A frame with mistakes runs no moves, and the first mistake on each of its lines is reported. Ends
   that lead nowhere are reported once there are no other mistakes.
 - A lock can't name the same lever twice, even in its conditions.
+- A lever in a condition is refused if moving it would leave a lock broken. With `1 locks 2 when 3
+  reversed`, 1 and 2 may both be pulled while 3 is normal, and then 3 can't be.
 - Since track has one down direction, it can form a circle, but not a triangle or a reversing loop.
 - A line of moves with a mistake is skipped whole, and practice goes on. A refusal doesn't stop the
   moves after it, even on the same line.
@@ -41,5 +32,7 @@
 - `run` only counts as refused if the train can't move at all. On a circle it stops after one lap.
 - Only a lever's refusal comes with a suggestion. It's short, but not always the shortest: it prefers
   moves that bear on what's in the way, and sending a train on to turning it back.
+- A suggestion may move trains, since nothing else frees a lever that a train holds.
 - The search gives up after about 90,000 trial moves, which is about a second on a frame of 180 levers.
+  So on a large frame it may miss a way of just a few moves, and it then has to say that it gave up.
   It only says that nothing can free a lever if it has tried every state that can be reached.
