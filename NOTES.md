@@ -1,5 +1,10 @@
 # Notes
 
+## Open questions
+- Should the message for an unknown statement list `route`? It still says `expected lever, track,
+  points, signal, train or a lever's number`, since a frame with no `route` line has to give the same
+  answers as before.
+
 ## Rules that must always hold
 1. A refused move changes nothing.
 2. A refusal names a lock that really holds the lever, and a lever that nothing holds moves.
@@ -11,6 +16,10 @@
 8. Track joins up both ways, so a train that's turned goes back the way it came.
 9. A list after `holds` is accepted only if every lever has a position or none has, and then it means
    the same as one line for each lever.
+10. A train that has taken a route can always advance to its end, by exactly those sections, whatever
+    other moves are made meanwhile.
+11. A signal with route locking never lets two trains by on one pull.
+12. Route locking does nothing in a frame with no `route` line.
 
 ## Other rules
 - Keywords may be in capitals, but the names of trains and sections have to match exactly.
@@ -26,10 +35,16 @@
 - A line of moves with a mistake is skipped whole, and practice goes on. A refusal doesn't stop the
   moves after it, even on the same line.
 - Moving a lever that doesn't exist, or to where it already is, is a refusal that names no lock.
-- If several things stop a train, one is named: signals first, then buffers or points, then a train.
-- A train fills one section, and may be placed in any empty one, whatever the signals show.
-- A signal stays off after a train has passed it, until its lever is replaced.
-- `run` only counts as refused if the train can't move at all. On a circle it stops after one lap.
+- If several things stop a train, one is named: signals first, then buffers or points, then a train or
+  a section that's held for one. Along a route, that goes for each section in its turn.
+- A train fills one section, and may be placed in any empty one that isn't held, whatever the signals
+  show. Placing a train gives it no route.
+- A signal without route locking stays off after a train has passed it, until its lever is replaced.
+- A `route` line also covers signals for its section and heading that are written below it.
+- A train that faces buffers never passes its signals, so it takes no route and they stay off.
+- Points at either end of a held section can't move, even at the far end of the route's last one.
+- `run` only counts as refused if the train can't move at all. On a circle it stops after one lap,
+  even if that's partway along a route.
 - Only a lever's refusal comes with a suggestion. It's short, but not always the shortest: it prefers
   moves that bear on what's in the way, and sending a train on to turning it back.
 - A suggestion may move trains, since nothing else frees a lever that a train holds.
