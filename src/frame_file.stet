@@ -54,6 +54,7 @@ fn read_statement(edit frame: Frame, edit disputed: List<Join>, edit words: Word
 
   if words.eat("points") { return read_points(edit frame, edit disputed, edit words) }
   if words.eat("signal") { return read_signal(edit frame, edit words) }
+  if words.eat("route") { return read_route(edit frame.track, edit words) }
   rules = if words.eat("train") {
     read_train_rules(frame, edit words)
   } else if words.is_at_number() {

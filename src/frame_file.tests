@@ -197,6 +197,32 @@ test "a mistake in the track is explained" {
     == "no \"track\" or \"points\" line above this one has a"
 }
 
+const signalled = "track outside to a to b to outside\nsignal 1 stops down trains at a\n"
+
+test "a route line names a section and a heading, and may be repeated" {
+  lines = signalled
+    + "signal 2 stops up trains at b\n"
+    + "route down from a\nRoute UP From b\nroute down from a"
+  expect parse(four_levers + lines).track.route_starts.keys() == [("a", :down), ("b", :up)]
+}
+
+test "a route needs a signal above it, for its own section and heading" {
+  (heading, section) = each(("up", "a"), ("down", "b"), ("down", "nowhere"))
+  below = "signal 2 stops up trains at a\nsignal 2 stops down trains at b"
+  expect mistake_in("{signalled}route {heading} from {section}\n{below}")
+    == "no signal above this line stops {heading} trains at {section}"
+}
+
+test "a mistake in a route line is explained" {
+  (line, message) = each(
+    ("route from a", "expected \"up\" or \"down\", but found \"from\""),
+    ("route down a", "expected \"from\", but found \"a\""),
+    ("route down from", "expected a section's name, but the line ends"),
+    ("route down from a to b", "expected nothing more, but found \"to\""),
+  )
+  expect mistake_in(signalled + line) == message
+}
+
 test "whatever names a lever or a section comes after it" {
   with_lever_9 = each(
     "points 9 b to c or d",

@@ -18,6 +18,8 @@ pub data Track {
   up_ends: Map<Text, End> = Map(),
   down_ends: Map<Text, End> = Map(),
   signals: List<Signal> = [],
+  // Where the signals have route locking: their section, and the heading that they stop.
+  route_starts: Set<(Text, Heading)> = Set(),
 }
 
 // Returns the end that a train with this heading leaves the section by.
@@ -71,6 +73,10 @@ pub fn Track.has_end(self, section: Str, heading: Heading) -> Bool {
 pub fn Track.has_points(self, section: Str, lever: Lever) -> Bool {
   (@end(section, :up) is :points(up) and up.lever == lever)
     or (@end(section, :down) is :points(down) and down.lever == lever)
+}
+
+pub fn Track.has_signal(self, section: Str, heading: Heading) -> Bool {
+  @signals.any(signal => signal.section == section and signal.heading == heading)
 }
 
 pub fn Points.lie(self, levers: Levers) -> Str {

@@ -95,6 +95,19 @@ fn read_signal(edit frame: Frame, edit words: Words) {
   frame.track.signals.push_unique(Signal { lever, section, heading })
 }
 
+// route up from cutting
+fn read_route(edit track: Track, edit words: Words) {
+  heading = words.heading()
+  words.keyword("from")
+  section = read_section(edit words)
+  if not track.has_signal(section, heading) {
+    fail Mistake { message: "no signal above this line stops {heading.name} trains at {section}" }
+  }
+
+  words.end()
+  track.route_starts.add((section, heading))
+}
+
 fn read_section(edit words: Words) -> Text {
   if reserved_words.any(word => words.is_at(word)) { fail words.unexpected("a section's name") }
   words.name("a section's name")
