@@ -135,8 +135,30 @@ fn Model.train(self, name: Name) -> (Place, Bool) {
   @trains[Int(name)] else fail Refused { reason: "there's no such train" }
 }
 
-fn Model.check_empty(self, place: Place) {
-  if @train_at(place) is some(name) { fail Refused { reason: "{name.name} is at {place.name}" } }
+fn Model.check_empty(self, place: Place, but_for: Name) {
+  for name in Name.all.filter(name => name != but_for) {
+    if @train_at(place) == name { fail Refused { reason: "{name.name} is at {place.name}" } }
+  }
+}
+
+// Returns the sections that have to be clear for the train to move: the next one, or a whole route.
+fn Model.road(self, railway: Railway, name: Name) -> List<Place> {
+  (start, is_down) = @train(name)
+  var road = List<Place>(), at = start
+  while @way_out(railway.fork(at, is_down)) is some(to) {
+    behind = railway.fork(to, not is_down)
+    if @way_out(behind) != at {
+      fail Refused { reason: "points {behind.points_lever} are set against it" }
+    }
+
+    @check_empty(to, name)
+    road.push(to)
+    at = to
+    if not railway.fork(start, is_down).has_route { break }
+    if not railway.fork(to, is_down).signals.is_empty() { break }
+  }
+
+  road
 }
 
 // Returns where the train would be after one advance.
@@ -150,13 +172,7 @@ fn Model.advanced(self, railway: Railway, name: Name) -> (Place, Bool)? {
   }
 
   if ahead.ways.is_empty() and ahead.is_exit { return none }
-  to = @way_out(ahead) else fail Refused { reason: "it's at the buffers" }
-  behind = railway.fork(to, not is_down)
-  if @way_out(behind) != at {
-    fail Refused { reason: "points {behind.points_lever} are set against it" }
-  }
-
-  @check_empty(to)
+  to = @road(railway, name).first() else fail Refused { reason: "it's at the buffers" }
   (to, is_down)
 }
 
@@ -190,7 +206,7 @@ fn Model.after(self, world: World, action: Action) -> Model {
         fail Refused { reason: "there's already a train with that name" }
       }
 
-      @check_empty(place)
+      @check_empty(place, name)
       next.trains[Int(name)] = (place, is_down)
     }
     :turn(name) => {
@@ -381,6 +397,12 @@ test "the program agrees with the model over long plays at a crossover" {
 test "the program agrees with the model over long plays on any layout" {
   var rng = random.new(each(0..200))
   layout = model_track.random_layout(edit rng)
+  check_long_play(layout, edit rng)
+}
+
+test "the program agrees with the model over long plays with routes" {
+  var rng = random.new(each(0..300))
+  layout = model_track.random_layout_with_routes(edit rng)
   check_long_play(layout, edit rng)
 }
 

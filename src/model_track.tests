@@ -10,7 +10,8 @@ data Rail { up: Place, down: Place }
 // An end of a section has points if two rails meet it, and is an edge of the layout if none does.
 data Fitting { points_lever: Number = 1, is_exit: Bool = false }
 
-data Post { lever: Number, at: Place, is_down: Bool }
+// A signal, which may have a route line just below it.
+data Post { lever: Number, at: Place, is_down: Bool, has_route: Bool = false }
 
 type Rails = List<Rail> where it.size <= 12
 type Posts = List<Post> where it.size <= 8
@@ -68,8 +69,22 @@ pub fn random_layout(edit rng: Rng) -> Layout {
   }
 }
 
+// Routes are longer where there are few signals, so this has only some of them.
+pub fn random_layout_with_routes(edit rng: Rng) -> Layout {
+  var layout = random_layout(edit rng)
+  layout.posts =
+    layout.posts.first_items(5).map(post => Post { ..post, has_route: rng.chance(0.8) })
+  layout
+}
+
 // What's at one end of a section. Points lead to the first way when they're normal.
-pub data Fork { ways: List<Place>, points_lever: Number, is_exit: Bool, signals: List<Number> }
+pub data Fork {
+  ways: List<Place>,
+  points_lever: Number,
+  is_exit: Bool,
+  signals: List<Number>,
+  has_route: Bool,
+}
 
 // A layout that's been laid out: the up and the down end of each section, and the frame's lines.
 pub data Railway { forks: List<[Fork; 2]>, lines: List<Text> }
@@ -104,7 +119,8 @@ fn Layout.fork(self, at: Place, is_down: Bool) -> Fork {
   }
 
   fitting = if is_down { @down_ends[Int(at)] } else { @up_ends[Int(at)] }
-  Fork { ways, points_lever: fitting.points_lever, is_exit: fitting.is_exit, signals }
+  has_route = @posts.any(post => post.at == at and post.is_down == is_down and post.has_route)
+  Fork { ways, points_lever: fitting.points_lever, is_exit: fitting.is_exit, signals, has_route }
 }
 
 // Returns the line for an edge or for points. Plain track is written from the rails.
@@ -130,9 +146,13 @@ pub fn Layout.railway(self) -> Railway {
   }
 
   rng.shuffle(edit track)
-  signals = @posts.map(
-    post => "signal {post.lever} stops {heading_word(post.is_down)} trains at {post.at.name}"
-  )
+  var signals = List<Text>()
+  for post in @posts {
+    heading = heading_word(post.is_down)
+    signals.push("signal {post.lever} stops {heading} trains at {post.at.name}")
+    if post.has_route { signals.push("route {heading} from {post.at.name}") }
+  }
+
   Railway {
     forks: Place.all.map(at => [@fork(at, false), @fork(at, true)]),
     lines: List.filled_by(5, i => "lever {i + 1}") + track + signals,

@@ -119,3 +119,48 @@ test "a search that gives up doesn't say that there's no way" {
 test "help lists the moves" {
   expect last_answer(junction, "help").join("\n") == commands.help
 }
+
+const merging = """
+  lever 1 Main starter
+  lever 2 Branch starter
+  lever 3 Junction
+  track outside to main to cutting
+  track outside to branch
+  points 3 cutting or branch to junction
+  track junction to bridge to platform to buffers
+  signal 1 stops down trains at main
+  signal 2 stops down trains at branch
+  route down from main
+  """
+
+const mail_arrives = "place mail at main heading down"
+
+test "a train is told of its signal, and then of the first obstacle along its route" {
+  coach_waits = "place coach at platform heading up"
+  (moves, reason) = each(
+    ("pull 3, {coach_waits}", "signal 1 (Main starter) is at danger"),
+    ("pull 3, {coach_waits}, pull 1", "points 3 (Junction) are set against it"),
+    (
+      "pull 3, place coach at junction heading up, pull 1",
+      "points 3 (Junction) are set against it",
+    ),
+    ("pull 3, place coach at cutting heading up, pull 1", "coach is at cutting"),
+    ("{coach_waits}, pull 1", "coach is at platform"),
+    ("{coach_waits}, place van at bridge heading up, pull 1", "van is at bridge"),
+  )
+  expect last_answer(merging, "{mail_arrives}, {moves}, advance mail")
+    == ["Can't advance mail: {reason}."]
+}
+
+test "a run stops where a route isn't clear" {
+  frame = """
+    lever 1
+    track outside to a to b to c to d to outside
+    signal 1 stops down trains at b
+    route down from b
+    """
+  expect last_answer(
+    frame,
+    "place mail at a heading down, place van at d heading up, pull 1, run mail",
+  ) == ["mail is at b, heading down.", "mail stops: van is at d."]
+}

@@ -122,7 +122,7 @@ pub fn SignalBox.place(edit self, name: Str, train: Train) {
     fail TrainRefusal.no_such_section(train.section)
   }
 
-  @check_clear(train.section)
+  @check_clear(name, train.section)
   @trains[name] = train
 }
 
@@ -144,7 +144,14 @@ pub fn SignalBox.advance(edit self, name: Str) {
   }
 
   train = @trains.get(name) else fail TrainRefusal.no_such_train
-  match @next_section(train) {
+  signals = @frame.track.stopping_signals(train.section, train.heading, @levers)
+  if not signals.is_empty() { fail TrainRefusal.signals_at_danger(signals) }
+  next = @next_section(name, train)
+  if next is not none and @frame.track.starts_route(train.section, train.heading) {
+    _ = @clear_route(name, train)
+  }
+
+  match next {
     some(section) => @trains[name] = Train { section, heading: train.heading }
     none => @trains.retain((other, _) => other != name)
   }
@@ -220,11 +227,20 @@ pub proof fn turned_train_goes_back(
   }
 }
 
-// Returns none if the train would leave the layout, and fails if it can't move.
-fn SignalBox.next_section(self, train: Train) -> Text? {
+// Returns the sections of the route that the train would take, or fails with the first obstacle.
+fn SignalBox.clear_route(self, name: Str, start: Train) -> Set<Text> {
+  var sections = Set<Text>(), train = copy start
+  loop {
+    train.section = @next_section(name, train) else return sections
+    sections.add(train.section)
+    if @frame.track.ends_route(train.section, train.heading) { return sections }
+  }
+}
+
+// Follows the points as they lie, whatever the signals show. Returns none if the train would leave
+// the layout, and fails if something is in its way.
+fn SignalBox.next_section(self, name: Str, train: Train) -> Text? {
   track = @frame.track
-  signals = track.stopping_signals(train.section, train.heading, @levers)
-  if not signals.is_empty() { fail TrainRefusal.signals_at_danger(signals) }
   next: Text = match track.end(train.section, train.heading) {
     :buffers => fail TrainRefusal.buffers
     :outside => return none
@@ -237,10 +253,13 @@ fn SignalBox.next_section(self, train: Train) -> Text? {
     fail TrainRefusal.points_against(trailing.lever)
   }
 
-  @check_clear(next)
+  @check_clear(name, next)
   next
 }
 
-fn SignalBox.check_clear(self, section: Str) {
-  if occupant(@trains, section) is some(other) { fail TrainRefusal.occupied(section, other) }
+// A route round a circle comes back to its own train, which isn't in its way.
+fn SignalBox.check_clear(self, name: Str, section: Str) {
+  if occupant(@trains, section) is some(other) and other != name {
+    fail TrainRefusal.occupied(section, other)
+  }
 }

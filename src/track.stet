@@ -79,6 +79,16 @@ pub fn Track.has_signal(self, section: Str, heading: Heading) -> Bool {
   @signals.any(signal => signal.section == section and signal.heading == heading)
 }
 
+// Says whether a train that leaves the section with this heading takes a route.
+pub fn Track.starts_route(self, section: Str, heading: Heading) -> Bool {
+  @route_starts.has((section, heading))
+}
+
+// Says whether a route that has come to the section goes no further.
+pub fn Track.ends_route(self, section: Str, heading: Heading) -> Bool {
+  @has_signal(section, heading) or @end(section, heading) is :buffers | :outside
+}
+
 pub fn Points.lie(self, levers: Levers) -> Str {
   claim result == if stands(levers, @lever, :reversed) { @reversed } else { @normal }
 
