@@ -197,8 +197,9 @@ fn take_step(from: SignalBox, goal: Setting, strategy: Strategy) -> Step {
     make(edit box, move) catch refusal {
       wanted.extend(match (move, refusal) {
         (:lever(setting), LeverRefusal(why)) => lever_remedies(from, setting.lever, why)
-        (:advance(name), TrainRefusal(why)) => train_remedies(from, name, why, strategy)
-        else => panic("a train that's there can always be turned")
+        (:advance(name), TrainRefusal(why)) | (:turn(name), TrainRefusal(why)) =>
+          train_remedies(from, name, why, strategy)
+        else => panic("a lever is refused as a lever, and a train as a train")
       })
 
       continue
@@ -211,8 +212,8 @@ fn take_step(from: SignalBox, goal: Setting, strategy: Strategy) -> Step {
 }
 
 fn lever_remedies(box: SignalBox, lever: Lever, refusal: LeverRefusal) -> List<Move> {
-  :held(holding, on_points) = refusal else return []
-  var moves = on_points.map(name => Move.advance(name))
+  :held(holding, on_points, over_points) = refusal else return []
+  var moves = (on_points + over_points.map(hold => hold.train)).map(name => Move.advance(name))
   for lock in holding {
     if lock.rule is :train_holds(section, _, _) {
       name = occupant(box.trains, section) else panic("this lock only holds while a train is there")
@@ -236,23 +237,30 @@ fn train_remedies(
   onward: List<Move> = match refusal {
     :signals_at_danger(levers) => levers.map(lever => throw_over(box, lever))
     :points_against(lever) => [throw_over(box, lever)]
-    :occupied(_, other) => [:advance(other)]
+    :occupied(_, other) | :held_for(_, other) => [:advance(other)]
+    :routed(_) => return [:advance(name)]
     :buffers => return [:turn(name)]
     :no_such_train | :name_in_use | :no_such_section(_) =>
-      panic("a search only advances trains that are there")
+      panic("a search only moves trains that are there")
   }
 
   // A signaller would rather send a train on than back, so that's only tried as a last resort.
   if strategy is :greedy { onward + [Move.turn(name)] } else { onward }
 }
 
-type StateKey = (List<Lever>, List<(Text, Train)>)
+// The levers that are reversed, the trains, and which of them are routed. Those settle the rest of
+// a route, since its points can't move.
+type StateKey = (List<Lever>, List<(Text, Train)>, List<Text>)
 
-// The trains are always in the order that they were placed in, but the levers need sorting.
+// The trains are always in the order that they were placed in, but the rest need sorting.
 fn state_key(box: SignalBox) -> StateKey {
   claim is_key_of(result, box)
 
-  (box.levers.reversed.keys().sorted(), box.trains.map((name, train) => (name, train)))
+  (
+    box.levers.reversed.keys().sorted(),
+    box.trains.map((name, train) => (name, train)),
+    box.routes.keys().sorted(),
+  )
 }
 
 fn throw_over(box: SignalBox, lever: Lever) -> Move {

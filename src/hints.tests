@@ -130,3 +130,18 @@ test "a long route is set, though its moves could be made in a great many orders
   for bolt in 30..45 { box.move_lever(pull(bolt)) }
   expect find(box, pull(1)) is :moves(moves) and moves.size == 45
 }
+
+test "a routed train is sent on past the points, in a large frame" {
+  var box = box_of(180, """
+    track outside to a to b to c
+    points 2 c to spur or d
+    track spur to buffers
+    track d to buffers
+    signal 3 stops down trains at a
+    route down from a
+    """)
+  box.place("goods", Train { section: "a", heading: :down })
+  box.move_lever(pull(3))
+  box.advance("goods")
+  expect find(box, pull(2)) == :moves([:advance("goods"), :advance("goods")])
+}

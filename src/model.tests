@@ -87,6 +87,10 @@ data Model {
   is_reversed: [Bool; 6] = [false; 6],
   // Where each train is, and whether it's heading down.
   trains: [(Place, Bool)?; 2] = [none, none],
+  // The trains that are there, in the order that they were placed.
+  placed: List<Name> = [],
+  // The sections that are held for each train, in order.
+  held: List<List<Place>> = [[], []],
 }
 
 fn Model.train_at(self, place: Place) -> Name? {
@@ -114,13 +118,22 @@ fn Model.is_held(self, line: Line, lever: Int) -> Bool {
   }
 }
 
-// Returns a line for each train that stands on points which the lever works.
+fn works_points(railway: Railway, lever: Int, at: Place) -> Bool {
+  railway.forks[Int(at)].any(fork => fork.ways.size == 2 and fork.points_lever == lever)
+}
+
+// Returns a line for each train that stands on points which the lever works, and then for each
+// held section that has such points.
 fn Model.on_points(self, railway: Railway, lever: Int) -> List<Text> {
-  Name.all.filter_map(name => {
+  standing = @placed.filter_map(name => {
     (at, _) = try @trains[Int(name)]
-    forks = railway.forks[Int(at)]
-    if not forks.any(fork => fork.ways.size == 2 and fork.points_lever == lever) { return none }
+    if not works_points(railway, lever, at) { return none }
     "  {name.name} is standing on the points at {at.name}."
+  })
+
+  standing + @placed.flat_map(name => {
+    over = @held[Int(name)].filter(at => works_points(railway, lever, at))
+    over.map(at => "  {name.name} is routed over the points at {at.name}.")
   })
 }
 
@@ -138,6 +151,9 @@ fn Model.train(self, name: Name) -> (Place, Bool) {
 fn Model.check_empty(self, place: Place, but_for: Name) {
   for name in Name.all.filter(name => name != but_for) {
     if @train_at(place) == name { fail Refused { reason: "{name.name} is at {place.name}" } }
+    if @held[Int(name)].has(place) {
+      fail Refused { reason: "{place.name} is held for {name.name}" }
+    }
   }
 }
 
@@ -161,9 +177,16 @@ fn Model.road(self, railway: Railway, name: Name) -> List<Place> {
   road
 }
 
-// Returns where the train would be after one advance.
-fn Model.advanced(self, railway: Railway, name: Name) -> (Place, Bool)? {
+// Makes one advance, and returns what's said about it.
+fn Model.advance(edit self, railway: Railway, name: Name) -> ignorable List<Text> {
   (at, is_down) = @train(name)
+
+  // Nothing is checked for a routed train, so the program has to let it go on, whatever was done.
+  if not @held[Int(name)].is_empty() {
+    @trains[Int(name)] = (@held[Int(name)].remove(0), is_down)
+    return [@train_text(name)]
+  }
+
   ahead = railway.fork(at, is_down)
   if not ahead.signals.is_empty() and not ahead.signals.any(lever => @is_reversed[lever]) {
     levers = ahead.signals.map(lever => "{lever}").join(" and ")
@@ -171,26 +194,34 @@ fn Model.advanced(self, railway: Railway, name: Name) -> (Place, Bool)? {
     fail Refused { reason: "{subject} at danger" }
   }
 
-  if ahead.ways.is_empty() and ahead.is_exit { return none }
-  to = @road(railway, name).first() else fail Refused { reason: "it's at the buffers" }
-  (to, is_down)
+  if ahead.ways.is_empty() and ahead.is_exit {
+    @trains[Int(name)] = none
+    @placed.retain(other => other != name)
+  } else {
+    road = @road(railway, name)
+    to = road.first() else fail Refused { reason: "it's at the buffers" }
+    @trains[Int(name)] = (to, is_down)
+    @held[Int(name)] = road[1..]
+  }
+
+  [@train_text(name)]
 }
 
 // Returns how things stand after a run, and what's said about it.
 fn Model.ran(self, railway: Railway, name: Name) -> (Model, List<Text>) {
-  var next = self, said = List<Text>()
-  next.trains[Int(name)] = @advanced(railway, name)
-  loop {
-    said.push(next.train_text(name))
-    if next.trains[Int(name)] is none { return (next, said) }
-    if next == self {
+  var next = self
+  var said = next.advance(railway, name)
+  while next.trains[Int(name)] is not none {
+    if next.trains == @trains {
       return (next, said + ["{name.name} stops: it has come full circle."])
     }
 
-    next.trains[Int(name)] = next.advanced(railway, name) catch refused {
+    said += next.advance(railway, name) catch refused {
       return (next, said + ["{name.name} stops: {refused.reason}."])
     }
   }
+
+  (next, said)
 }
 
 fn Model.after(self, world: World, action: Action) -> Model {
@@ -208,12 +239,17 @@ fn Model.after(self, world: World, action: Action) -> Model {
 
       @check_empty(place, name)
       next.trains[Int(name)] = (place, is_down)
+      next.placed.push(name)
     }
     :turn(name) => {
       (at, is_down) = @train(name)
+      if @held[Int(name)].last() is some(end) {
+        fail Refused { reason: "it's routed to {end.name}" }
+      }
+
       next.trains[Int(name)] = (at, not is_down)
     }
-    :advance(name) => next.trains[Int(name)] = @advanced(world.railway, name)
+    :advance(name) => next.advance(world.railway, name)
     :run(name) => next = @ran(world.railway, name).0
   }
 
@@ -236,10 +272,11 @@ fn Model.typed(self, action: Action) -> Text {
 
 fn Model.train_text(self, name: Name) -> Text {
   (at, is_down) = @trains[Int(name)] else return "{name.name} has left."
-  "{name.name} is at {at.name}, heading {heading_word(is_down)}."
+  route = @held[Int(name)].last().map(end => ", routed to {end.name}") else ""
+  "{name.name} is at {at.name}, heading {heading_word(is_down)}{route}."
 }
 
-// Returns what `show` should print, sorted.
+// Returns what `show` should print.
 fn Model.shown(self, world: World) -> List<Text> {
   var shown = List<Text>()
   for lever in 1..=5 {
@@ -247,11 +284,7 @@ fn Model.shown(self, world: World) -> List<Text> {
     shown.push("   {lever}  {position_word(@is_reversed[lever]).pad_end(8)}  {freedom}")
   }
 
-  for name in Name.all {
-    if @trains[Int(name)] is not none { shown.push(@train_text(name)) }
-  }
-
-  shown.sorted()
+  shown + @placed.map(name => @train_text(name))
 }
 
 fn suggestible() -> List<Action> {
@@ -302,7 +335,7 @@ fn check_refusal(model: Model, world: World, lever: Number, answer: [Text]) {
   }
 
   expect answer.first_items(opening.size) == opening
-  expect answer[opening.size..answer.size - 1].sorted() == model.on_points(world.railway, lever)
+  expect answer[opening.size..answer.size - 1] == model.on_points(world.railway, lever)
 
   hint = answer[answer.size - 1]
   moves = hint.strip_prefix("  To free it: ") else {
@@ -358,7 +391,7 @@ fn check_play(layout: Layout, lines: [Line], actions: [Action]) -> ignorable Lis
     }
 
     expect practice.has_refused == has_refused
-    expect practice.answer(:show).sorted() == model.shown(world)
+    expect practice.answer(:show) == model.shown(world)
     said.append(answer)
   }
 
@@ -372,8 +405,17 @@ test "the program agrees with the model" (layout: Layout, lines: Lines, actions:
 // Generated plays are mostly too short to bring two trains together, or to get deep into the
 // locking.
 fn check_long_play(layout: Layout, edit rng: Rng) -> ignorable List<Text> {
+  lines = random_lines(rng.below(9), edit rng)
+  choices = suggestible() + Name.all.map(name => Action.run(name))
+  check_play(layout, lines, List.filled_by(150, _ => {
+    if rng.chance(0.9) { return choices[rng.below(choices.size)] }
+    Action.place(Name.all[rng.below(2)], random_place(edit rng), rng.chance(0.5))
+  }))
+}
+
+fn random_lines(count: Size, edit rng: Rng) -> List<Line> {
   positions: List<Bool?> = [none, false, true]
-  lines = List.filled_by(rng.below(9), _ => Line {
+  List.filled_by(count, _ => Line {
     kind: Kind.all[rng.below(5)],
     first: random_number(edit rng),
     shuffle: u8(rng.below(24)),
@@ -381,12 +423,34 @@ fn check_long_play(layout: Layout, edit rng: Rng) -> ignorable List<Text> {
     only_if_reversed: positions[rng.below(3)],
     conditions: List.filled_by(rng.below(4), _ => rng.chance(0.5)),
   })
+}
 
-  choices = suggestible() + Name.all.map(name => Action.run(name))
-  check_play(layout, lines, List.filled_by(150, _ => {
-    if rng.chance(0.9) { return choices[rng.below(choices.size)] }
-    Action.place(Name.all[rng.below(2)], random_place(edit rng), rng.chance(0.5))
-  }))
+// Brings trains to the signals at each end, and now and then tries to put one in their way.
+fn check_play_with_routes(edit rng: Rng) -> ignorable List<Text> {
+  layout = model_track.random_layout_with_routes(edit rng)
+  lines = random_lines(rng.below(4), edit rng)
+  check_play(
+    layout,
+    lines,
+    List
+      .filled_by(60, _ => {
+        name = Name.all[rng.below(2)]
+        turn: List<Action> = match rng.below(8) {
+          0 => [:place(name, :a, true), :advance(name)]
+          1 => [:place(name, :y, false), :advance(name)]
+          2 => [
+            :advance(name),
+            :place(Name.all[1 - Int(name)], random_place(edit rng), rng.chance(0.5)),
+          ]
+          3 => [:run(name)]
+          4 => [:turn(name), :run(name)]
+          else => [:throw_over(random_number(edit rng)), :throw_over(random_number(edit rng))]
+        }
+
+        turn
+      })
+      .join([]),
+  )
 }
 
 test "the program agrees with the model over long plays at a crossover" {
@@ -402,8 +466,7 @@ test "the program agrees with the model over long plays on any layout" {
 
 test "the program agrees with the model over long plays with routes" {
   var rng = random.new(each(0..300))
-  layout = model_track.random_layout_with_routes(edit rng)
-  check_long_play(layout, edit rng)
+  check_play_with_routes(edit rng)
 }
 
 test "the long plays meet the rarer cases" {
@@ -424,5 +487,16 @@ test "the long plays meet the rarer cases" {
     ", turn goods",
     "No sequence",
   ]
+  for phrase in phrases { expect said.any(line => line.contains(phrase)) }
+}
+
+test "the long plays with routes meet the rarer cases" {
+  var said = List<Text>()
+  for seed in 0..100 {
+    var rng = random.new(seed)
+    said.append(check_play_with_routes(edit rng))
+  }
+
+  phrases = ["is routed over", "it's routed to", "is held for goods", "is held for pilot"]
   for phrase in phrases { expect said.any(line => line.contains(phrase)) }
 }

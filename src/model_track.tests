@@ -69,12 +69,21 @@ pub fn random_layout(edit rng: Rng) -> Layout {
   }
 }
 
-// Routes are longer where there are few signals, so this has only some of them.
+// Few trains get far along a layout that's wholly random. So this has a line through all five
+// sections, with a route from each end, and only a few other rails and signals.
 pub fn random_layout_with_routes(edit rng: Rng) -> Layout {
-  var layout = random_layout(edit rng)
-  layout.posts =
-    layout.posts.first_items(5).map(post => Post { ..post, has_route: rng.chance(0.8) })
-  layout
+  layout = random_layout(edit rng)
+  line = List.filled_by(4, i => Rail { up: Place.all[i], down: Place.all[i + 1] })
+  homes: List<Post> = [
+    Post { lever: random_number(edit rng), at: :a, is_down: true, has_route: true },
+    Post { lever: random_number(edit rng), at: :y, is_down: false, has_route: true },
+  ]
+  others = layout.posts.first_items(rng.below(5))
+  Layout {
+    ..layout,
+    sketch: line + layout.sketch.first_items(rng.below(5)),
+    posts: homes + others.map(post => Post { ..post, has_route: rng.chance(0.5) }),
+  }
 }
 
 // What's at one end of a section. Points lead to the first way when they're normal.

@@ -65,7 +65,7 @@ fn Practice.move_lever(edit self, move: Setting) -> List<Text> {
   @box.move_lever(move) catch refusal {
     @has_refused = true
     var lines = wording.lever_refused(@box, move, refusal)
-    if refusal is :held(_, _) { lines.push(wording.hint_text(hints.find(@box, move))) }
+    if refusal is :held(_, _, _) { lines.push(wording.hint_text(hints.find(@box, move))) }
     return lines
   }
 

@@ -164,3 +164,55 @@ test "a run stops where a route isn't clear" {
     "place mail at a heading down, place van at d heading up, pull 1, run mail",
   ) == ["mail is at b, heading down.", "mail stops: van is at d."]
 }
+
+const mail_is_routed = "{mail_arrives}, pull 1, advance mail"
+
+test "no other train may enter a held section, or be placed in it" {
+  expect last_answer(merging, "{mail_is_routed}, place van at platform heading up")
+    == ["Can't place van: platform is held for mail."]
+  frame = """
+    lever 1
+    track outside to a to b to c to d to outside
+    signal 1 stops down trains at a
+    signal 1 stops down trains at c
+    route down from a
+    """
+  moves = "place mail at a heading down, place van at d heading up, pull 1, advance mail"
+  expect last_answer(frame, "{moves}, advance van") == ["Can't advance van: c is held for mail."]
+}
+
+test "a train can't turn until it has come to the end of its route" {
+  expect last_answer(merging, "{mail_is_routed}, advance mail, advance mail, turn mail")
+    == ["Can't turn mail: it's routed to platform."]
+  expect last_answer(merging, "{mail_is_routed}, run mail, turn mail")
+    == ["mail is at platform, heading up."]
+}
+
+test "a refusal gives locks, standing trains, and then routes by the order of placing" {
+  frame = """
+    lever 1
+    lever 2
+    track outside to a to b to c
+    points 2 c to d or y
+    points 2 x or c to y
+    track outside to v to w to x
+    track d to buffers
+    track y to buffers
+    signal 1 stops down trains at a
+    signal 1 stops down trains at v
+    route down from a
+    route down from v
+    1 holds 2
+    """
+  placing = "place van at v heading down, place mail at a heading down"
+  expect last_answer(frame, "{placing}, pull 1, advance mail, advance van, pull 2")[..4] == [
+    "Can't pull 2:",
+    "  \"1 holds 2\" (line 13): 1 is reversed.",
+    "  van is routed over the points at y.",
+    "  mail is routed over the points at c.",
+  ]
+  expect last_answer(
+    frame,
+    "{placing}, pull 1, advance van, advance mail, advance mail, pull 2",
+  )[2..4] == ["  mail is standing on the points at c.", "  van is routed over the points at y."]
+}

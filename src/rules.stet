@@ -55,7 +55,7 @@ pub spec fn explains_lever(box: SignalBox, move: Setting, refusal: LeverRefusal)
   match refusal {
     :no_such_lever => not box.frame.labels.has(move.lever)
     :already_there => stands(box.levers, move.lever, move.position)
-    :held(named, standing) => named.size + standing.size > 0
+    :held(named, standing, _) => named.size + standing.size > 0
       and (every lock in named {
         box.frame.locks.has(lock) and really_holds(box, lock, move.lever)
       })
@@ -151,7 +151,7 @@ pub spec fn explains_advance(box: SignalBox, name: Str, refusal: TrainRefusal) -
     :points_against(lever) => are_against(track, at, heading, box.levers, lever)
     :occupied(section, other) =>
       rails_join(track, at, heading, section, box.levers) and is_at(box, other, section)
-    :no_such_train | :name_in_use | :no_such_section(_) => false
+    :held_for(_, _) | :routed(_) | :no_such_train | :name_in_use | :no_such_section(_) => false
   }
 }
 
@@ -180,16 +180,17 @@ pub spec fn is_one_lap_at_most(start: Train, sections: [Text]) -> Bool {
 // The train has made the journey, and the reason that it went no further is true.
 pub spec fn has_run(before: SignalBox, after: SignalBox, name: Str, journey: Journey) -> Bool {
   start = before.trains.get(name) else return false
-  last = Train { ..start, section: reached(start, journey.sections, journey.sections.size) }
+  sections = journey.arrivals.map(arrival => arrival.section)
+  last = Train { ..start, section: reached(start, sections, sections.size) }
   only_changes(before, after, name)
     and journey.heading == start.heading
-    and is_route(before, name, start, journey.sections)
-    and is_one_lap_at_most(start, journey.sections)
+    and is_route(before, name, start, sections)
+    and is_one_lap_at_most(start, sections)
     and match journey.end {
       :left => not after.trains.has(name) and may_leave(before, last)
       :stopped(reason) => after.trains.get(name) == last
         and not may_advance(after, name)
         and explains_advance(after, name, reason)
-      :full_circle => after.trains.get(name) == last and journey.sections.last() == start.section
+      :full_circle => after.trains.get(name) == last and sections.last() == start.section
     }
 }

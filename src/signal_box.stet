@@ -1,6 +1,7 @@
 // A signal box in use: how its levers stand, where its trains are, and which moves it allows.
 import ./frame { Frame }
 import ./locks { Lever, Levers, Lock, Setting, is_broken, meets_conditions, stands }
+import ./routes { Route }
 import ./rules
 import ./track { is_cleared, joins_both_ways, only_one_way_in }
 import ./trains { Heading, Train, Trains, occupant }
@@ -9,6 +10,8 @@ pub type SignalBox {
   pub readonly frame: Frozen<Frame>,
   pub readonly levers: Levers,
   pub readonly trains: Trains,
+  // The route of each train that has sections held for it, by the train's name.
+  pub readonly routes: Map<Text, Route>,
 }
   claim joins_both_ways(@frame.track)
   // No order of moves ends with a lock broken.
@@ -21,26 +24,32 @@ pub type SignalBox {
 pub type LeverRefusal =
   | no_such_lever
   | already_there
-  | held(locks: List<Lock>, trains_on_points: List<Text>)
+  | held(locks: List<Lock>, trains_on_points: List<Text>, routes_over_points: List<Hold>)
+
+// A section that's held for a train.
+pub data Hold { train: Text, section: Text }
 
 pub type TrainRefusal =
   | no_such_train
   | name_in_use
   | no_such_section(Text)
   | occupied(section: Text, by: Text)
+  | held_for(section: Text, train: Text)
+  | routed(to: Text)
   | buffers
   | signals_at_danger(List<Lever>)
   | points_against(Lever)
 
 // The sections that a running train entered, in order, and why it went no further.
-pub data Journey { heading: Heading, sections: List<Text>, end: JourneyEnd }
+pub data Journey { heading: Heading, arrivals: List<Arrival>, end: JourneyEnd }
+pub data Arrival { section: Text, routed_to: Text? }
 pub type JourneyEnd = left | stopped(TrainRefusal) | full_circle
 
 pub fn SignalBox.new(take frame: Frame) -> SignalBox {
   proved require joins_both_ways(frame.track)
   claim rules.is_at_start(result, old frame)
 
-  SignalBox { frame: Frozen.of(frame), levers: Levers {}, trains: Map() }
+  SignalBox { frame: Frozen.of(frame), levers: Levers {}, trains: Map(), routes: Map() }
 }
 
 // Returns why the lever can't be moved to that position, or none if it can.
@@ -54,7 +63,9 @@ pub fn SignalBox.lever_refusal(self, move: Setting) -> LeverRefusal? {
   next = @levers.with_moved(move.lever)
   holding = @frame.locks.filter(lock => lock.stops(move.lever, @levers, next, @trains))
   on_points = @trains_on_points(move.lever)
-  if holding.is_empty() and on_points.is_empty() { none } else { :held(holding, on_points) }
+  over_points = @routes_over_points(move.lever)
+  if holding.is_empty() and on_points.is_empty() and over_points.is_empty() { return none }
+  :held(holding, on_points, over_points)
 }
 
 fn SignalBox.trains_on_points(self, lever: Lever) -> List<Text> {
@@ -78,6 +89,22 @@ fn SignalBox.trains_on_points(self, lever: Lever) -> List<Text> {
   }
 
   names
+}
+
+// These go by the order in which the trains were placed, and then along each route.
+fn SignalBox.routes_over_points(self, lever: Lever) -> List<Hold> {
+  var holds = List<Hold>()
+  for train, _ in @trains {
+    route = @routes.get(train) else continue
+    holds.append(route.held_points(@frame.track, lever).map(section => Hold { train, section }))
+  }
+
+  holds
+}
+
+// Returns the last section of the train's route, while any section is held for it.
+pub fn SignalBox.routed_to(self, name: Str) -> Text? {
+  @routes.get(name).map(route => route.last_section())
 }
 
 pub fn SignalBox.move_lever(edit self, move: Setting) {
@@ -131,6 +158,7 @@ pub fn SignalBox.turn(edit self, name: Str) {
   claim if succeeds { rules.has_turned(old self, self, name) }
   claim if fails refusal { identical(self, old self) and refusal is :no_such_train }
 
+  if @routed_to(name) is some(last) { fail TrainRefusal.routed(last) }
   edit train = @trains.get(name) else fail TrainRefusal.no_such_train
   train.heading = train.heading.opposite()
 }
@@ -147,8 +175,15 @@ pub fn SignalBox.advance(edit self, name: Str) {
   signals = @frame.track.stopping_signals(train.section, train.heading, @levers)
   if not signals.is_empty() { fail TrainRefusal.signals_at_danger(signals) }
   next = @next_section(name, train)
-  if next is not none and @frame.track.starts_route(train.section, train.heading) {
-    _ = @clear_route(name, train)
+  route: Route? = if @frame.track.starts_route(train.section, train.heading) {
+    Route(@frame.track, @clear_route(name, train))
+  } else {
+    @routes.get(name)
+  }
+
+  match route?.onward() {
+    some(rest) => @routes[name] = rest
+    none => _ = @routes.swap_remove(name)
   }
 
   match next {
@@ -170,7 +205,8 @@ pub fn SignalBox.run(edit self, name: Str) -> Journey {
   Train { section: first, heading } = @trains.get(name) else fail TrainRefusal.no_such_train
   spec start = @trains[name]
   spec entrances = if heading is :down { @frame.track.up_ends } else { @frame.track.down_ends }
-  var visited = Set.of([first]), sections = List<Text>()
+  var visited = Set.of([first]), arrivals = List<Arrival>()
+  spec var sections = List<Text>()
   loop {
     decreases entrances.keys().count(section => not visited.has(section))
     invariant rules.only_changes(old self, self, name)
@@ -192,18 +228,19 @@ pub fn SignalBox.run(edit self, name: Str) -> Journey {
     invariant rules.is_one_lap_at_most(start, sections) and not sections.has(start.section)
 
     @advance(name) catch refusal {
-      if sections.is_empty() { fail refusal }
-      return Journey { heading, sections, end: :stopped(refusal) }
+      if arrivals.is_empty() { fail refusal }
+      return Journey { heading, arrivals, end: :stopped(refusal) }
     }
 
-    train = @trains.get(name) else return Journey { heading, sections, end: :left }
+    train = @trains.get(name) else return Journey { heading, arrivals, end: :left }
 
     // Each step enters a section that's listed, and that the train hasn't entered before.
     proof only_one_way_in(@frame.track, heading, train.section, @levers)
     prove not sections.has(train.section)
     prove entrances.has(train.section)
-    sections.push(train.section)
-    if not visited.add(train.section) { return Journey { heading, sections, end: :full_circle } }
+    spec sections = sections + [train.section]
+    arrivals.push(Arrival { section: train.section, routed_to: @routed_to(name) })
+    if not visited.add(train.section) { return Journey { heading, arrivals, end: :full_circle } }
   }
 }
 
@@ -261,5 +298,9 @@ fn SignalBox.next_section(self, name: Str, train: Train) -> Text? {
 fn SignalBox.check_clear(self, name: Str, section: Str) {
   if occupant(@trains, section) is some(other) and other != name {
     fail TrainRefusal.occupied(section, other)
+  }
+
+  for other, route in @routes {
+    if other != name and route.holds(section) { fail TrainRefusal.held_for(section, other) }
   }
 }

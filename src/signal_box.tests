@@ -15,7 +15,7 @@ test "a mutual lock holds whichever lever is pulled second" {
   (first, second) = each((1, 2), (2, 1))
   var box = box_with(:locks(1, 2))
   box.pull(first)
-  expect box.pull(second) fails :held([Lock { line: 7, .. }], [])
+  expect box.pull(second) fails :held([Lock { line: 7, .. }], [], [])
   expect box.levers.reversed.keys() == [first]
   box.put_back(first)
   box.pull(second)
@@ -28,18 +28,18 @@ test "a conditional lock holds whichever of its three levers is pulled last" {
     if lever != last { box.pull(lever) }
   }
 
-  expect box.pull(last) fails :held([_], [])
+  expect box.pull(last) fails :held([_], [], [])
 }
 
 test "a released lever holds its last release" {
   var box = box_with(:released_by(1, [2, 3]))
-  expect box.pull(1) fails :held([_], [])
+  expect box.pull(1) fails :held([_], [], [])
   box.pull(2)
   box.pull(1)
-  expect box.put_back(2) fails :held([_], [])
+  expect box.put_back(2) fails :held([_], [], [])
   box.pull(3)
   box.put_back(2)
-  expect box.put_back(3) fails :held([_], [])
+  expect box.put_back(3) fails :held([_], [], [])
 }
 
 test "a lever holds another either way, only while a third is pulled" {
@@ -47,11 +47,11 @@ test "a lever holds another either way, only while a third is pulled" {
   box.pull(1)
   box.pull(2)
   box.pull(3)
-  expect box.put_back(2) fails :held([_], [])
+  expect box.put_back(2) fails :held([_], [], [])
   box.put_back(3)
   box.put_back(2)
   box.pull(3)
-  expect box.pull(2) fails :held([_], [])
+  expect box.pull(2) fails :held([_], [], [])
 }
 
 test "a hold on one position lets the lever move into it" {
@@ -59,7 +59,7 @@ test "a hold on one position lets the lever move into it" {
   box.pull(2)
   box.pull(1)
   box.put_back(2)
-  expect box.pull(2) fails :held([_], [])
+  expect box.pull(2) fails :held([_], [], [])
 }
 
 test "a lever has to exist, and have somewhere to go" {
@@ -133,7 +133,7 @@ test "a new train needs a section that exists, and a name of its own" {
 test "points are held while a train stands on them, and not by one beyond them" {
   var box = junction()
   box.put("goods", "stem", :down)
-  expect box.pull(2) fails :held([], ["goods"])
+  expect box.pull(2) fails :held([], ["goods"], [])
   box.pull(1)
   box.advance("goods")
   box.pull(2)

@@ -75,6 +75,10 @@ pub fn Track.has_points(self, section: Str, lever: Lever) -> Bool {
     or (@end(section, :down) is :points(down) and down.lever == lever)
 }
 
+pub fn Track.has_any_points(self, section: Str) -> Bool {
+  @end(section, :up) is :points(_) or @end(section, :down) is :points(_)
+}
+
 pub fn Track.has_signal(self, section: Str, heading: Heading) -> Bool {
   @signals.any(signal => signal.section == section and signal.heading == heading)
 }

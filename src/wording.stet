@@ -63,11 +63,12 @@ pub fn lever_refused(box: SignalBox, move: Setting, refusal: LeverRefusal) -> Li
   match refusal {
     :no_such_lever => ["{heading}: there's no such lever."]
     :already_there => ["{heading}: it's already {move.position.name}."]
-    :held(holding, on_points) => ["{heading}:"]
+    :held(holding, on_points, over_points) => ["{heading}:"]
       + holding.map(lock => "  {lock_reason(box, lock, move.lever)}")
       + on_points.map(
         train => "  {train} is standing on the points at {box.trains[train].section}."
       )
+      + over_points.map(hold => "  {hold.train} is routed over the points at {hold.section}.")
   }
 }
 
@@ -79,13 +80,14 @@ pub fn hint_text(hint: Hint) -> Text {
   }
 }
 
-fn train_at(name: Str, section: Str, heading: Heading) -> Text {
-  "{name} is at {section}, heading {heading.name}."
+fn train_at(name: Str, section: Str, heading: Heading, routed_to: Text?) -> Text {
+  route = if routed_to is some(last) { ", routed to {last}" } else { "" }
+  "{name} is at {section}, heading {heading.name}{route}."
 }
 
 pub fn train_state(box: SignalBox, name: Str) -> Text {
   train = box.trains.get(name) else return "{name} has left."
-  train_at(name, train.section, train.heading)
+  train_at(name, train.section, train.heading, box.routed_to(name))
 }
 
 // `box` is as the journey left it.
@@ -96,7 +98,7 @@ pub fn journey_lines(box: SignalBox, name: Str, journey: Journey) -> List<Text> 
     :full_circle => "{name} stops: it has come full circle."
   }
 
-  journey.sections.map(section => train_at(name, section, journey.heading)) + [ending]
+  journey.arrivals.map(at => train_at(name, at.section, journey.heading, at.routed_to)) + [ending]
 }
 
 // Says why the train can't move, or be placed.
@@ -106,6 +108,8 @@ pub fn train_reason(box: SignalBox, refusal: TrainRefusal) -> Text {
     :name_in_use => "there's already a train with that name"
     :no_such_section(section) => "there's no section named {section}"
     :occupied(section, other) => "{other} is at {section}"
+    :held_for(section, other) => "{section} is held for {other}"
+    :routed(last) => "it's routed to {last}"
     :buffers => "it's at the buffers"
     :signals_at_danger(levers) => {
       names = levers.map(lever => lever_name(box.frame, lever)).join(" and ")
