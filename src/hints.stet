@@ -4,6 +4,7 @@ part proofs/hints
 import ./locks { Lever, Setting }
 import ./rules
 import ./signal_box { LeverRefusal, SignalBox, TrainRefusal }
+import ./track { Signal }
 import ./trains { Train, occupant }
 
 // The moves that a search may make. Placing a train never frees a lever.
@@ -235,6 +236,7 @@ fn train_remedies(
   strategy: Strategy,
 ) -> List<Move> {
   onward: List<Move> = match refusal {
+    // A spent signal's lever is replaced, and is then in the way again until it's pulled.
     :signals_at_danger(levers) => levers.map(lever => throw_over(box, lever))
     :points_against(lever) => [throw_over(box, lever)]
     :occupied(_, other) | :held_for(_, other) => [:advance(other)]
@@ -248,9 +250,9 @@ fn train_remedies(
   if strategy is :greedy { onward + [Move.turn(name)] } else { onward }
 }
 
-// The levers that are reversed, the trains, and which of them are routed. Those settle the rest of
-// a route, since its points can't move.
-type StateKey = (List<Lever>, List<(Text, Train)>, List<Text>)
+// The levers that are reversed, the trains, which of them are routed, and the signals that are
+// spent. A route's sections follow from those, since its points can't move.
+type StateKey = (List<Lever>, List<(Text, Train)>, List<Text>, List<Signal>)
 
 // The trains are always in the order that they were placed in, but the rest need sorting.
 fn state_key(box: SignalBox) -> StateKey {
@@ -260,6 +262,7 @@ fn state_key(box: SignalBox) -> StateKey {
     box.levers.reversed.keys().sorted(),
     box.trains.map((name, train) => (name, train)),
     box.routes.keys().sorted(),
+    box.spent.keys().sorted_by(signal => (signal.lever, signal.section[..], Int(signal.heading))),
   )
 }
 

@@ -145,3 +145,38 @@ test "a routed train is sent on past the points, in a large frame" {
   box.advance("goods")
   expect find(box, pull(2)) == :moves([:advance("goods"), :advance("goods")])
 }
+
+test "a signal is pulled afresh, once the train ahead is off its route, in a large frame" {
+  var box = box_of(180, """
+    track outside to a to b to c to outside
+    signal 2 stops down trains at a
+    route down from a
+    train at a holds 1
+    """)
+  box.place("goods", Train { section: "a", heading: :down })
+  box.move_lever(pull(2))
+  box.advance("goods")
+  box.place("mail", Train { section: "a", heading: :down })
+  expect find(box, pull(1)) == :moves([
+    :lever(put_back(2)),
+    :lever(pull(2)),
+    :advance("goods"),
+    :advance("goods"),
+    :advance("mail"),
+  ])
+}
+
+test "a lever is impossible if its train needs a fresh pull that can't be had" {
+  var box = box_of(2, """
+    track buffers to a to outside
+    signal 1 stops down trains at a
+    route down from a
+    train at a holds 1 reversed
+    """)
+  box.move_lever(pull(1))
+  box.place("goods", Train { section: "a", heading: :down })
+  expect find(box, put_back(1)) == :moves([:advance("goods")])
+  box.advance("goods")
+  box.place("mail", Train { section: "a", heading: :down })
+  expect find(box, put_back(1)) == :impossible
+}

@@ -91,6 +91,8 @@ data Model {
   placed: List<Name> = [],
   // The sections that are held for each train, in order.
   held: List<List<Place>> = [[], []],
+  // For each section and heading, the levers whose present pull has let a train take a route there.
+  used: [[[Bool; 6]; 2]; 5] = [[[false; 6]; 2]; 5],
 }
 
 fn Model.train_at(self, place: Place) -> Name? {
@@ -188,7 +190,10 @@ fn Model.advance(edit self, railway: Railway, name: Name) -> ignorable List<Text
   }
 
   ahead = railway.fork(at, is_down)
-  if not ahead.signals.is_empty() and not ahead.signals.any(lever => @is_reversed[lever]) {
+  off = ahead.signals.filter(
+    lever => @is_reversed[lever] and not @used[Int(at)][Int(is_down)][lever]
+  )
+  if not ahead.signals.is_empty() and off.is_empty() {
     levers = ahead.signals.map(lever => "{lever}").join(" and ")
     subject = if ahead.signals.size == 1 { "signal {levers} is" } else { "signals {levers} are" }
     fail Refused { reason: "{subject} at danger" }
@@ -204,7 +209,13 @@ fn Model.advance(edit self, railway: Railway, name: Name) -> ignorable List<Text
     @held[Int(name)] = road[1..]
   }
 
-  [@train_text(name)]
+  if not ahead.has_route { return [@train_text(name)] }
+  for lever in off { @used[Int(at)][Int(is_down)][lever] = true }
+  [@train_text(name)] + off.map(lever => back_at_danger(lever, at))
+}
+
+fn back_at_danger(lever: Int, at: Place) -> Text {
+  "Signal {lever} at {at.name} is back at danger."
 }
 
 // Returns how things stand after a run, and what's said about it.
@@ -231,6 +242,9 @@ fn Model.after(self, world: World, action: Action) -> Model {
       is_held = world.lines.any(line => @is_held(line, lever))
       if is_held or not @on_points(world.railway, lever).is_empty() { fail Refused { reason: "" } }
       next.is_reversed[lever] = not @is_reversed[lever]
+      for edit section in next.used {
+        for edit end in section { end[lever] = false }
+      }
     }
     :place(name, place, is_down) => {
       if @trains[Int(name)] is not none {
@@ -284,7 +298,12 @@ fn Model.shown(self, world: World) -> List<Text> {
     shown.push("   {lever}  {position_word(@is_reversed[lever]).pad_end(8)}  {freedom}")
   }
 
-  shown + @placed.map(name => @train_text(name))
+  shown.append(@placed.map(name => @train_text(name)))
+  for (lever, at, is_down) in world.railway.signals {
+    if @used[Int(at)][Int(is_down)][lever] { shown.push(back_at_danger(lever, at)) }
+  }
+
+  shown
 }
 
 fn suggestible() -> List<Action> {
@@ -370,7 +389,11 @@ fn check_answer(model: Model, world: World, action: Action, answer: [Text]) -> M
 
   expect answer == match action {
     :throw_over(lever) => ["{if next.is_reversed[lever] { "Pulled" } else { "Replaced" }} {lever}."]
-    :place(name, _, _) | :advance(name) | :turn(name) => [next.train_text(name)]
+    :place(name, _, _) | :turn(name) => [next.train_text(name)]
+    :advance(name) => {
+      var moved = copy model
+      moved.advance(world.railway, name)
+    }
     :run(name) => model.ran(world.railway, name).1
   }
 
@@ -497,6 +520,8 @@ test "the long plays with routes meet the rarer cases" {
     said.append(check_play_with_routes(edit rng))
   }
 
-  phrases = ["is routed over", "it's routed to", "is held for goods", "is held for pilot"]
+  phrases = [
+    "is routed over", "it's routed to", "is held for goods", "is held for pilot", "back at danger",
+  ]
   for phrase in phrases { expect said.any(line => line.contains(phrase)) }
 }

@@ -95,8 +95,9 @@ pub data Fork {
   has_route: Bool,
 }
 
-// A layout that's been laid out: the up and the down end of each section, and the frame's lines.
-pub data Railway { forks: List<[Fork; 2]>, lines: List<Text> }
+// A layout that's been laid out: the up and the down end of each section, each signal in the order
+// that it's first written, and the frame's lines.
+pub data Railway { forks: List<[Fork; 2]>, signals: List<(Number, Place, Bool)>, lines: List<Text> }
 
 pub fn Railway.fork(self, at: Place, is_down: Bool) -> read Fork { @forks[Int(at)][Int(is_down)] }
 
@@ -164,6 +165,7 @@ pub fn Layout.railway(self) -> Railway {
 
   Railway {
     forks: Place.all.map(at => [@fork(at, false), @fork(at, true)]),
+    signals: Set.of(@posts.map(post => (post.lever, post.at, post.is_down))).keys(),
     lines: List.filled_by(5, i => "lever {i + 1}") + track + signals,
   }
 }

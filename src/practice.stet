@@ -53,7 +53,7 @@ pub fn Practice.answer(edit self, command: Command) -> List<Text> {
   match command {
     :lever(move) => @move_lever(move)
     :place(name, train) => @move_train("place", name, (edit box) => box.place(name, train))
-    :advance(name) => @move_train("advance", name, (edit box) => box.advance(name))
+    :advance(name) => @advance_train(name)
     :run(name) => @run_train(name)
     :turn(name) => @move_train("turn", name, (edit box) => box.turn(name))
     :show => wording.overview(@box)
@@ -85,6 +85,11 @@ fn Practice.move_train(
 fn Practice.refuse_train(edit self, verb: Str, name: Str, refusal: TrainRefusal) -> List<Text> {
   @has_refused = true
   ["Can't {verb} {name}: {wording.train_reason(@box, refusal)}."]
+}
+
+fn Practice.advance_train(edit self, name: Str) -> List<Text> {
+  spent = @box.advance(name) catch refusal { return @refuse_train("advance", name, refusal) }
+  wording.advance_lines(@box, name, spent)
 }
 
 fn Practice.run_train(edit self, name: Str) -> List<Text> {

@@ -216,3 +216,46 @@ test "a refusal gives locks, standing trains, and then routes by the order of pl
     "{placing}, pull 1, advance van, advance mail, advance mail, pull 2",
   )[2..4] == ["  mail is standing on the points at c.", "  van is routed over the points at y."]
 }
+
+test "a lever's other signals stay off, and it keeps its locking, when one goes back to danger" {
+  frame = """
+    lever 1
+    lever 2
+    track outside to a to outside
+    track outside to b to outside
+    signal 1 stops down trains at a
+    signal 1 stops up trains at a
+    signal 1 stops down trains at b
+    route down from a
+    route up from a
+    route down from b
+    1 locks 2
+    """
+  passed = "pull 1, place mail at a heading down, advance mail"
+  expect last_answer(frame, "{passed}, place van at a heading down, advance van")
+    == ["Can't advance van: signal 1 is at danger."]
+  expect last_answer(frame, "{passed}, pull 2")[0] == "Can't pull 2:"
+  (section, heading) = each(("a", "up"), ("b", "down"))
+  expect last_answer(frame, "{passed}, place van at {section} heading {heading}, advance van")
+    == ["van has left.", "Signal 1 at {section} is back at danger."]
+}
+
+test "a train at the buffers takes no route, so its signal stays off" {
+  frame =
+    "lever 1\ntrack outside to a to buffers\nsignal 1 stops down trains at a\nroute down from a"
+  moves = "pull 1, place van at a heading down, advance van"
+  expect last_answer(frame, moves) == ["Can't advance van: it's at the buffers."]
+  expect last_answer(frame, "{moves}, show").last() == "van is at a, heading down."
+}
+
+test "a run round a circle stops after one lap, though it has taken a new route" {
+  frame = "lever 1\ntrack a to b to c to a\nsignal 1 stops down trains at a\nroute down from a"
+  moves = "place toy at a heading down, pull 1, advance toy, replace 1, pull 1, run toy"
+  expect last_answer(frame, moves) == [
+    "toy is at c, heading down, routed to a.",
+    "toy is at a, heading down.",
+    "toy is at b, heading down, routed to a.",
+    "Signal 1 at a is back at danger.",
+    "toy stops: it has come full circle.",
+  ]
+}

@@ -187,7 +187,7 @@ pub spec fn has_run(before: SignalBox, after: SignalBox, name: Str, journey: Jou
     and is_route(before, name, start, sections)
     and is_one_lap_at_most(start, sections)
     and match journey.end {
-      :left => not after.trains.has(name) and may_leave(before, last)
+      :left(_) => not after.trains.has(name) and may_leave(before, last)
       :stopped(reason) => after.trains.get(name) == last
         and not may_advance(after, name)
         and explains_advance(after, name, reason)

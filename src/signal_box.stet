@@ -3,7 +3,7 @@ import ./frame { Frame }
 import ./locks { Lever, Levers, Lock, Setting, is_broken, meets_conditions, stands }
 import ./routes { Route }
 import ./rules
-import ./track { is_cleared, joins_both_ways, only_one_way_in }
+import ./track { Signal, Spent, is_cleared, joins_both_ways, only_one_way_in }
 import ./trains { Heading, Train, Trains, occupant }
 
 pub type SignalBox {
@@ -12,6 +12,7 @@ pub type SignalBox {
   pub readonly trains: Trains,
   // The route of each train that has sections held for it, by the train's name.
   pub readonly routes: Map<Text, Route>,
+  pub readonly spent: Spent,
 }
   claim joins_both_ways(@frame.track)
   // No order of moves ends with a lock broken.
@@ -42,14 +43,22 @@ pub type TrainRefusal =
 
 // The sections that a running train entered, in order, and why it went no further.
 pub data Journey { heading: Heading, arrivals: List<Arrival>, end: JourneyEnd }
-pub data Arrival { section: Text, routed_to: Text? }
-pub type JourneyEnd = left | stopped(TrainRefusal) | full_circle
+
+// `spent` has the signals that this step put back to danger.
+pub data Arrival { section: Text, routed_to: Text?, spent: List<Signal> }
+pub type JourneyEnd = left(spent: List<Signal>) | stopped(TrainRefusal) | full_circle
 
 pub fn SignalBox.new(take frame: Frame) -> SignalBox {
   proved require joins_both_ways(frame.track)
   claim rules.is_at_start(result, old frame)
 
-  SignalBox { frame: Frozen.of(frame), levers: Levers {}, trains: Map(), routes: Map() }
+  SignalBox {
+    frame: Frozen.of(frame),
+    levers: Levers {},
+    trains: Map(),
+    routes: Map(),
+    spent: Set(),
+  }
 }
 
 // Returns why the lever can't be moved to that position, or none if it can.
@@ -125,6 +134,7 @@ pub fn SignalBox.move_lever(edit self, move: Setting) {
 
   if @lever_refusal(move) is some(refusal) { fail refusal }
   @levers = @levers.with_moved(move.lever)
+  @spent.retain(signal => signal.lever != move.lever)
 }
 
 // Whichever lever of a mutual lock was pulled first, the other one is refused.
@@ -163,8 +173,9 @@ pub fn SignalBox.turn(edit self, name: Str) {
   train.heading = train.heading.opposite()
 }
 
-// Moves the train into the next section, or out of the layout.
-pub fn SignalBox.advance(edit self, name: Str) {
+// Moves the train into the next section, or out of the layout. Returns the signals that it put back
+// to danger.
+pub fn SignalBox.advance(edit self, name: Str) -> ignorable List<Signal> {
   claim succeeds == rules.may_advance(old self, name)
   claim if succeeds { rules.has_advanced(old self, self, name) }
   claim if fails refusal {
@@ -172,7 +183,7 @@ pub fn SignalBox.advance(edit self, name: Str) {
   }
 
   train = @trains.get(name) else fail TrainRefusal.no_such_train
-  signals = @frame.track.stopping_signals(train.section, train.heading, @levers)
+  signals = @frame.track.stopping_signals(train.section, train.heading, @levers, @spent)
   if not signals.is_empty() { fail TrainRefusal.signals_at_danger(signals) }
   next = @next_section(name, train)
   route: Route? = if @frame.track.starts_route(train.section, train.heading) {
@@ -181,6 +192,8 @@ pub fn SignalBox.advance(edit self, name: Str) {
     @routes.get(name)
   }
 
+  spent = @frame.track.signals_to_spend(train.section, train.heading, @levers, @spent)
+  @spent.extend(spent)
   match route?.onward() {
     some(rest) => @routes[name] = rest
     none => _ = @routes.swap_remove(name)
@@ -190,6 +203,8 @@ pub fn SignalBox.advance(edit self, name: Str) {
     some(section) => @trains[name] = Train { section, heading: train.heading }
     none => @trains.retain((other, _) => other != name)
   }
+
+  spent
 }
 
 // Moves the train as far as it can go, or once round a circle. A run is only refused if the train
@@ -227,19 +242,19 @@ pub fn SignalBox.run(edit self, name: Str) -> Journey {
     invariant visited.has(start.section) and every section in sections { visited.has(section) }
     invariant rules.is_one_lap_at_most(start, sections) and not sections.has(start.section)
 
-    @advance(name) catch refusal {
+    spent = @advance(name) catch refusal {
       if arrivals.is_empty() { fail refusal }
       return Journey { heading, arrivals, end: :stopped(refusal) }
     }
 
-    train = @trains.get(name) else return Journey { heading, arrivals, end: :left }
+    train = @trains.get(name) else return Journey { heading, arrivals, end: :left(spent) }
 
     // Each step enters a section that's listed, and that the train hasn't entered before.
     proof only_one_way_in(@frame.track, heading, train.section, @levers)
     prove not sections.has(train.section)
     prove entrances.has(train.section)
     spec sections = sections + [train.section]
-    arrivals.push(Arrival { section: train.section, routed_to: @routed_to(name) })
+    arrivals.push(Arrival { section: train.section, routed_to: @routed_to(name), spent })
     if not visited.add(train.section) { return Journey { heading, arrivals, end: :full_circle } }
   }
 }

@@ -9,8 +9,16 @@ pub data Points { lever: Lever, normal: Text, reversed: Text }
 pub type End = buffers | outside | plain(Text) | points(Points)
 
 // A signal at the end of a section, for trains with that heading. It's off while its lever is
-// reversed, and otherwise at danger.
+// reversed, unless it's spent, and otherwise at danger.
 pub data Signal { lever: Lever, section: Text, heading: Heading }
+
+// The signals that a train has put back to danger by taking a route, and whose levers haven't been
+// replaced since.
+pub type Spent = Set<Signal>
+
+fn Signal.is_off(self, levers: Levers, spent: Spent) -> Bool {
+  levers.reversed.has(@lever) and not spent.has(self)
+}
 
 pub data Track {
   sections: Set<Text> = Set(),
@@ -104,13 +112,35 @@ pub fn Points.lie(self, levers: Levers) -> Str {
 
 // Returns the levers of the signals that stop a train here. Several may stand together, as at a
 // junction, and then any one of them lets it by.
-pub fn Track.stopping_signals(self, section: Str, heading: Heading, levers: Levers) -> List<Lever> {
+pub fn Track.stopping_signals(
+  self,
+  section: Str,
+  heading: Heading,
+  levers: Levers,
+  spent: Spent,
+) -> List<Lever> {
   claim result.is_empty() == is_cleared(self, section, heading, levers)
   claim result.is_empty() or are_at_danger(self, section, heading, levers, result)
 
   here = @signals.filter(signal => signal.section == section and signal.heading == heading)
-  if here.any(signal => levers.reversed.has(signal.lever)) { return [] }
+  if here.any(signal => signal.is_off(levers, spent)) { return [] }
   here.map(signal => signal.lever)
+}
+
+// Returns the signals that go back to danger as a train leaves the section, in the frame's order.
+pub fn Track.signals_to_spend(
+  self,
+  section: Str,
+  heading: Heading,
+  levers: Levers,
+  spent: Spent,
+) -> List<Signal> {
+  if not @starts_route(section, heading) { return [] }
+  @signals.filter(
+    signal => signal.section == section
+      and signal.heading == heading
+      and signal.is_off(levers, spent)
+  )
 }
 
 // There's no signal here for a train with this heading, or one of those that there are is off.

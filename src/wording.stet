@@ -4,6 +4,7 @@ import ./frame { Frame }
 import ./hints { Hint }
 import ./locks { Lever, Lock, Position, Setting }
 import ./signal_box { Journey, LeverRefusal, SignalBox, TrainRefusal }
+import ./track { Signal }
 import ./trains { Heading, occupant }
 
 fn lever_name(frame: Frame, lever: Lever) -> Text {
@@ -90,15 +91,32 @@ pub fn train_state(box: SignalBox, name: Str) -> Text {
   train_at(name, train.section, train.heading, box.routed_to(name))
 }
 
+fn spent_lines(frame: Frame, spent: [Signal]) -> List<Text> {
+  spent.map(
+    signal => "Signal {lever_name(frame, signal.lever)} at {signal.section} is back at danger."
+  )
+}
+
+// `box` is as the advance left it.
+pub fn advance_lines(box: SignalBox, name: Str, spent: [Signal]) -> List<Text> {
+  [train_state(box, name)] + spent_lines(box.frame, spent)
+}
+
 // `box` is as the journey left it.
 pub fn journey_lines(box: SignalBox, name: Str, journey: Journey) -> List<Text> {
-  ending = match journey.end {
-    :left => train_state(box, name)
-    :stopped(reason) => "{name} stops: {train_reason(box, reason)}."
-    :full_circle => "{name} stops: it has come full circle."
+  var lines = List<Text>()
+  for arrival in journey.arrivals {
+    lines.push(train_at(name, arrival.section, journey.heading, arrival.routed_to))
+    lines.append(spent_lines(box.frame, arrival.spent))
   }
 
-  journey.arrivals.map(at => train_at(name, at.section, journey.heading, at.routed_to)) + [ending]
+  match journey.end {
+    :left(spent) => lines.append(advance_lines(box, name, spent))
+    :stopped(reason) => lines.push("{name} stops: {train_reason(box, reason)}.")
+    :full_circle => lines.push("{name} stops: it has come full circle.")
+  }
+
+  lines
 }
 
 // Says why the train can't move, or be placed.
@@ -120,7 +138,9 @@ pub fn train_reason(box: SignalBox, refusal: TrainRefusal) -> Text {
 }
 
 pub fn overview(box: SignalBox) -> List<Text> {
-  lever_table(box) + box.trains.map((name, _) => train_state(box, name))
+  lever_table(box)
+    + box.trains.map((name, _) => train_state(box, name))
+    + spent_lines(box.frame, box.frame.track.signals.filter(signal => box.spent.has(signal)))
 }
 
 // Lists each lever, and whether it could be moved now.
