@@ -62,3 +62,7 @@ train at main holds 2 normal when 5 normal
 train at loop holds 2 normal when 5 reversed
 train at west holds 4
 train at east holds 9
+
+# A train that passes a home signal keeps the road that it was given.
+route down from approach
+route up from cutting

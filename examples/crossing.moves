@@ -9,8 +9,10 @@ place passenger at cutting heading up
 pull 9
 pull 12                     # Refused: the points were bolted the wrong way.
 replace 9, pull 8, pull 9, pull 12
-run passenger
+advance passenger
 replace 12
+pull 6                      # Refused: the train is routed over the yard points.
+run passenger
 replace 4, pull 5, pull 11
 advance passenger
 replace 11

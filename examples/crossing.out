@@ -4,7 +4,8 @@ Can't pull 2 (Down home):
   To free it: pull 4
 Pulled 4 (West point lock).
 Pulled 2 (Down home).
-goods is at west, heading down.
+goods is at west, heading down, routed to main.
+Signal 2 (Down home) at approach is back at danger.
 goods is at main, heading down.
 goods stops: signal 3 (Down main starter) is at danger.
 Replaced 2 (Down home).
@@ -17,11 +18,15 @@ Replaced 9 (East point lock).
 Pulled 8 (East points).
 Pulled 9 (East point lock).
 Pulled 12 (Up home).
-passenger is at east, heading up.
-passenger is at neck, heading up.
+passenger is at east, heading up, routed to loop.
+Signal 12 (Up home) at cutting is back at danger.
+Replaced 12 (Up home).
+Can't pull 6 (Yard points):
+  passenger is routed over the points at neck.
+  To free it: advance passenger, advance passenger
+passenger is at neck, heading up, routed to loop.
 passenger is at loop, heading up.
 passenger stops: signal 11 (Up loop starter) is at danger.
-Replaced 12 (Up home).
 Replaced 4 (West point lock).
 Pulled 5 (West points).
 Pulled 11 (Up loop starter).

@@ -259,7 +259,7 @@ test "every line is read and counted, however it ends" (breaks: LineBreaks) with
     expect run_command("box moves") == CommandResult {
       exit_code: 2,
       stdout: crossing_output.utf8_lossy(),
-      stderr: "moves, line 24: expected a lever's number, but the line ends\n",
+      stderr: "moves, line 26: expected a lever's number, but the line ends\n",
     }
   })
 }
