@@ -3,7 +3,7 @@ part proofs/hints
 
 import ./locks { Lever, Setting }
 import ./rules
-import ./signal_box { LeverRefusal, SignalBox, TrainRefusal }
+import ./signal_box { LeverRefusal, SignalBox, TrainRefusal, routes_agree }
 import ./track { Signal }
 import ./trains { Train, occupant }
 

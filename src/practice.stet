@@ -2,10 +2,10 @@
 import ./commands { Command }
 import ./frame { Frame }
 import ./hints
-import ./locks { Setting }
+import ./locks { Setting, stands }
 import ./rules
 import ./signal_box { Journey, SignalBox, TrainRefusal }
-import ./track { joins_both_ways }
+import ./track { Signal, joins_both_ways, shows_off }
 import ./wording
 
 pub type Practice { box: SignalBox, pub readonly has_refused: Bool = false }
@@ -22,7 +22,7 @@ spec fn is_allowed(box: SignalBox, command: Command) -> Bool {
     :lever(move) => rules.may_throw(box, move)
     :place(name, train) => rules.may_place(box, name, train)
     :advance(name) | :run(name) => rules.may_advance(box, name)
-    :turn(name) => box.trains.has(name)
+    :turn(name) => rules.may_turn(box, name)
     :show | :help => true
   }
 }
@@ -44,6 +44,25 @@ pub fn Practice.answer(edit self, command: Command) -> List<Text> {
     is_carried_out(old @box, @box, command) and @has_refused == old @has_refused
   } else {
     identical(@box, old @box) and @has_refused
+  }
+
+  // A routed train stays where it is and keeps its route, whatever else is done.
+  claim every name: Text {
+    if not rules.held_for(old @box, name).is_empty()
+        and command != :advance(name)
+        and command != :run(name) {
+      @box.trains.get(name) == (old @box).trains.get(name)
+        and rules.held_for(@box, name) == rules.held_for(old @box, name)
+    }
+  }
+
+  // A signal only comes off as its lever is pulled.
+  claim every signal: Signal {
+    if shows_off(signal, @box.levers, @box.spent)
+        and not shows_off(signal, (old @box).levers, (old @box).spent) {
+      command == :lever(Setting { lever: signal.lever, position: :reversed })
+        and stands((old @box).levers, signal.lever, :normal)
+    }
   }
 
   // However it's worded, an answer can't pass off a refusal as a move that was made.

@@ -1,9 +1,14 @@
 // A signal box in use: how its levers stand, where its trains are, and which moves it allows.
+part proofs/signal_box
+
 import ./frame { Frame }
 import ./locks { Lever, Levers, Lock, Setting, is_broken, meets_conditions, stands }
-import ./routes { Route }
+import ./routes { Route, ahead, knows_its_points }
 import ./rules
-import ./track { Signal, Spent, is_cleared, joins_both_ways, only_one_way_in }
+import ./track {
+  Signal, Spent, Track, is_route_end, is_signalled, joins_both_ways, listed_end, only_one_way_in,
+  rails_join, works_points,
+}
 import ./trains { Heading, Train, Trains, occupant }
 
 pub type SignalBox {
@@ -21,6 +26,24 @@ pub type SignalBox {
   claim every name, train in @trains {
     every other_name, other in @trains { name == other_name or train.section != other.section }
   }
+  // What's held for a train is the rest of its route, and the points lie for it.
+  claim every name, route in @routes {
+    @trains.get(name) is some(train)
+      and not is_signalled(@frame.track, train.section, train.heading)
+      and rules.is_route(@frame.track, @levers, train, ahead(route))
+  }
+  claim every _, route in @routes { knows_its_points(route, @frame.track) }
+  // No other train is in a held section, or has it held too.
+  claim every name, route in @routes {
+    every other_name, other in @trains { name == other_name or not ahead(route).has(other.section) }
+  }
+  claim every name, route in @routes {
+    every other_name, other in @routes {
+      name == other_name or every section in ahead(route) { not ahead(other).has(section) }
+    }
+  }
+  // Without a route line, no section is ever held and no signal is spent.
+  claim if @frame.track.route_starts.is_empty() { @routes.is_empty() and @spent.is_empty() }
 
 pub type LeverRefusal =
   | no_such_lever
@@ -73,6 +96,12 @@ pub fn SignalBox.lever_refusal(self, move: Setting) -> LeverRefusal? {
   holding = @frame.locks.filter(lock => lock.stops(move.lever, @levers, next, @trains))
   on_points = @trains_on_points(move.lever)
   over_points = @routes_over_points(move.lever)
+  prove every train, _ in @trains {
+    every section in rules.held_for(self, train) {
+      over_points.has(Hold { train, section }) == works_points(@frame.track, section, move.lever)
+    }
+  }
+
   if holding.is_empty() and on_points.is_empty() and over_points.is_empty() { return none }
   :held(holding, on_points, over_points)
 }
@@ -102,8 +131,14 @@ fn SignalBox.trains_on_points(self, lever: Lever) -> List<Text> {
 
 // These go by the order in which the trains were placed, and then along each route.
 fn SignalBox.routes_over_points(self, lever: Lever) -> List<Hold> {
+  claim every hold: Hold { result.has(hold) == rules.holds_points(self, hold, lever) }
+
   var holds = List<Hold>()
   for train, _ in @trains {
+    invariant every hold: Hold {
+      holds.has(hold) == (not _rest.has(hold.train) and rules.holds_points(self, hold, lever))
+    }
+
     route = @routes.get(train) else continue
     holds.append(route.held_points(@frame.track, lever).map(section => Hold { train, section }))
   }
@@ -113,6 +148,8 @@ fn SignalBox.routes_over_points(self, lever: Lever) -> List<Hold> {
 
 // Returns the last section of the train's route, while any section is held for it.
 pub fn SignalBox.routed_to(self, name: Str) -> Text? {
+  claim result == rules.held_for(self, name).last()
+
   @routes.get(name).map(route => route.last_section())
 }
 
@@ -164,9 +201,11 @@ pub fn SignalBox.place(edit self, name: Str, train: Train) {
 }
 
 pub fn SignalBox.turn(edit self, name: Str) {
-  claim succeeds == (old @trains).has(name)
+  claim succeeds == rules.may_turn(old self, name)
   claim if succeeds { rules.has_turned(old self, self, name) }
-  claim if fails refusal { identical(self, old self) and refusal is :no_such_train }
+  claim if fails refusal {
+    identical(self, old self) and rules.explains_turn(self, name, refusal)
+  }
 
   if @routed_to(name) is some(last) { fail TrainRefusal.routed(last) }
   edit train = @trains.get(name) else fail TrainRefusal.no_such_train
@@ -178,6 +217,7 @@ pub fn SignalBox.turn(edit self, name: Str) {
 pub fn SignalBox.advance(edit self, name: Str) -> ignorable List<Signal> {
   claim succeeds == rules.may_advance(old self, name)
   claim if succeeds { rules.has_advanced(old self, self, name) }
+  claim if succeeds { rules.lists_spent(old self, name, result) }
   claim if fails refusal {
     identical(self, old self) and rules.explains_advance(self, name, refusal)
   }
@@ -186,12 +226,8 @@ pub fn SignalBox.advance(edit self, name: Str) -> ignorable List<Signal> {
   signals = @frame.track.stopping_signals(train.section, train.heading, @levers, @spent)
   if not signals.is_empty() { fail TrainRefusal.signals_at_danger(signals) }
   next = @next_section(name, train)
-  route: Route? = if @frame.track.starts_route(train.section, train.heading) {
-    Route(@frame.track, @clear_route(name, train))
-  } else {
-    @routes.get(name)
-  }
-
+  route = if next is none { none } else { @route_to_follow(name, train) }
+  proof if route is some(given) { rest_is_a_clear_route(self, name, train, ahead(given)) }
   spent = @frame.track.signals_to_spend(train.section, train.heading, @levers, @spent)
   @spent.extend(spent)
   match route?.onward() {
@@ -234,7 +270,9 @@ pub fn SignalBox.run(edit self, name: Str) -> Journey {
     invariant @trains.get(name) is some(now)
       and now.heading == start.heading
       and now.section == rules.reached(start, sections, sections.size)
-    invariant rules.is_route(old self, name, start, sections)
+    invariant rules.is_journey(old self, name, start, sections)
+    invariant sections == arrivals.map(arrival => arrival.section)
+    invariant rules.has_made(old self, self, name, arrivals)
     invariant every section in visited {
       any step in 0..=sections.size { section == rules.reached(start, sections, step) }
     }
@@ -255,12 +293,14 @@ pub fn SignalBox.run(edit self, name: Str) -> Journey {
     prove entrances.has(train.section)
     spec sections = sections + [train.section]
     arrivals.push(Arrival { section: train.section, routed_to: @routed_to(name), spent })
+    spec had_visited = visited
     if not visited.add(train.section) { return Journey { heading, arrivals, end: :full_circle } }
+    proof one_fewer_to_visit(entrances.keys(), had_visited, visited, train.section)
   }
 }
 
 // A train that has advanced and is then turned can only go back the way it came, and nothing but a
-// signal can stop it.
+// signal, or the route from that signal, can stop it.
 pub proof fn turned_train_goes_back(
   name: Str,
   start: SignalBox,
@@ -270,7 +310,8 @@ pub proof fn turned_train_goes_back(
   require rules.has_advanced(start, advanced, name) and rules.has_turned(advanced, turned, name)
   claim turned.trains.get(name) is some(train)
     and rules.may_advance(turned, name)
-      == is_cleared(turned.frame.track, train.section, train.heading, turned.levers)
+      == (rules.signals_allow(turned, train)
+        and (not rules.takes_route(turned, train) or rules.has_clear_route(turned, name, train)))
 
   claim every back: SignalBox {
     if rules.has_advanced(turned, back, name) {
@@ -279,12 +320,89 @@ pub proof fn turned_train_goes_back(
   }
 }
 
+// A routed train can always advance, into the next section of its route, and keeps the rest.
+pub proof fn routed_train_goes_on(box: SignalBox, name: Str) {
+  require not rules.held_for(box, name).is_empty()
+  claim rules.may_advance(box, name)
+  claim every after: SignalBox {
+    if rules.has_advanced(box, after, name) {
+      rules.has_started_along(after, name, rules.held_for(box, name))
+    }
+  }
+
+  if box.trains.get(name) is some(train) and box.routes.get(name) is some(route) {
+    next = ahead(route)[0]
+    prove rules.may_enter(box, name, train, next)
+  }
+}
+
+// A train only takes a route while a signal is off, and leaves none of them off for the next train.
+pub proof fn one_pull_one_train(before: SignalBox, after: SignalBox, name: Str, train: Train) {
+  require before.trains.get(name) == train and rules.takes_route(before, train)
+  require rules.has_advanced(before, after, name)
+  claim rules.signals_allow(before, train) and not rules.signals_allow(after, train)
+}
+
+// Returns the route that the train takes as it enters its next section, or else the one that it
+// has.
+fn SignalBox.route_to_follow(self, name: Str, train: Train) -> Route? {
+  proved require @trains.get(name) == train
+  proved require listed_end(@frame.track, train.section, train.heading) is not some(:outside)
+  claim if succeeds and result is some(route) {
+    rules.is_clear_route(self, name, train, ahead(route)) and knows_its_points(route, @frame.track)
+  }
+
+  claim if rules.takes_route(self, train) {
+    if succeeds {
+      result is not none and rules.has_clear_route(self, name, train)
+    } else {
+      true
+    }
+  } else {
+    succeeds and identical(result, @routes.get(name))
+  }
+
+  claim if fails refusal {
+    rules.explains_route(self, name, train, refusal)
+      and not rules.has_clear_route(self, name, train)
+  }
+
+  if not @frame.track.starts_route(train.section, train.heading) { return @routes.get(name) }
+  Route(@frame.track, @clear_route(name, train))
+}
+
 // Returns the sections of the route that the train would take, or fails with the first obstacle.
 fn SignalBox.clear_route(self, name: Str, start: Train) -> Set<Text> {
+  proved require rules.takes_route(self, start)
+  proved require listed_end(@frame.track, start.section, start.heading) is not some(:outside)
+  claim terminates
+  claim if succeeds { rules.is_clear_route(self, name, start, result.keys()) }
+  claim if fails refusal {
+    rules.explains_route(self, name, start, refusal)
+      and not rules.has_clear_route(self, name, start)
+  }
+
+  spec entrances = if start.heading is :down {
+    @frame.track.up_ends
+  } else {
+    @frame.track.down_ends
+  }
+
   var sections = Set<Text>(), train = copy start
   loop {
-    train.section = @next_section(name, train) else return sections
+    decreases entrances.keys().count(section => not sections.has(section))
+    invariant train.heading == start.heading
+    invariant train.section == rules.reached(start, sections.keys(), sections.size)
+    invariant rules.is_clear_so_far(self, name, start, sections.keys())
+
+    spec passed = sections.keys()
+    proof route_goes_on(self, name, start, passed)
+    train.section = @next_section(name, train) else panic("a route ends before it gets outside")
+    proof road_never_repeats(@frame.track, @levers, start, passed, train.section)
+    proof only_one_way_in(@frame.track, train.heading, train.section, @levers)
+    prove entrances.has(train.section)
     sections.add(train.section)
+    prove sections.keys() == passed + [train.section]
     if @frame.track.ends_route(train.section, train.heading) { return sections }
   }
 }
@@ -292,6 +410,16 @@ fn SignalBox.clear_route(self, name: Str, start: Train) -> Set<Text> {
 // Follows the points as they lie, whatever the signals show. Returns none if the train would leave
 // the layout, and fails if something is in its way.
 fn SignalBox.next_section(self, name: Str, train: Train) -> Text? {
+  claim if succeeds {
+    match result {
+      some(next) => rails_join(@frame.track, train.section, train.heading, next, @levers)
+        and rules.is_clear(self, name, next)
+      none => listed_end(@frame.track, train.section, train.heading) is some(:outside)
+    }
+  }
+
+  claim if fails refusal { rules.explains_obstacle(self, name, train, refusal) }
+
   track = @frame.track
   next: Text = match track.end(train.section, train.heading) {
     :buffers => fail TrainRefusal.buffers
@@ -311,6 +439,9 @@ fn SignalBox.next_section(self, name: Str, train: Train) -> Text? {
 
 // A route round a circle comes back to its own train, which isn't in its way.
 fn SignalBox.check_clear(self, name: Str, section: Str) {
+  claim succeeds == rules.is_clear(self, name, section)
+  claim if fails refusal { rules.explains_blocking(self, name, section, refusal) }
+
   if occupant(@trains, section) is some(other) and other != name {
     fail TrainRefusal.occupied(section, other)
   }

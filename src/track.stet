@@ -91,13 +91,18 @@ pub fn Track.has_signal(self, section: Str, heading: Heading) -> Bool {
   @signals.any(signal => signal.section == section and signal.heading == heading)
 }
 
-// Says whether a train that leaves the section with this heading takes a route.
+// Says whether a train that leaves the section with this heading takes a route. A route starts
+// at a signal, which is what ends it on a circle.
 pub fn Track.starts_route(self, section: Str, heading: Heading) -> Bool {
-  @route_starts.has((section, heading))
+  claim result == is_route_start(self, section, heading)
+
+  @route_starts.has((section, heading)) and @has_signal(section, heading)
 }
 
 // Says whether a route that has come to the section goes no further.
 pub fn Track.ends_route(self, section: Str, heading: Heading) -> Bool {
+  claim result == is_route_end(self, section, heading)
+
   @has_signal(section, heading) or @end(section, heading) is :buffers | :outside
 }
 
@@ -119,8 +124,8 @@ pub fn Track.stopping_signals(
   levers: Levers,
   spent: Spent,
 ) -> List<Lever> {
-  claim result.is_empty() == is_cleared(self, section, heading, levers)
-  claim result.is_empty() or are_at_danger(self, section, heading, levers, result)
+  claim result.is_empty() == is_cleared(self, section, heading, levers, spent)
+  claim result.is_empty() or are_at_danger(self, section, heading, levers, spent, result)
 
   here = @signals.filter(signal => signal.section == section and signal.heading == heading)
   if here.any(signal => signal.is_off(levers, spent)) { return [] }
@@ -135,6 +140,10 @@ pub fn Track.signals_to_spend(
   levers: Levers,
   spent: Spent,
 ) -> List<Signal> {
+  claim every signal: Signal {
+    result.has(signal) == is_put_back(self, section, heading, levers, spent, signal)
+  }
+
   if not @starts_route(section, heading) { return [] }
   @signals.filter(
     signal => signal.section == section
@@ -143,14 +152,51 @@ pub fn Track.signals_to_spend(
   )
 }
 
+pub spec fn shows_off(signal: Signal, levers: Levers, spent: Spent) -> Bool {
+  stands(levers, signal.lever, :reversed) and not spent.has(signal)
+}
+
+pub spec fn is_signalled(track: Track, section: Str, heading: Heading) -> Bool {
+  any signal in track.signals { signal.section == section and signal.heading == heading }
+}
+
 // There's no signal here for a train with this heading, or one of those that there are is off.
-pub spec fn is_cleared(track: Track, section: Str, heading: Heading, levers: Levers) -> Bool {
-  (every signal in track.signals { signal.section != section or signal.heading != heading })
-    or any signal in track.signals {
-      signal.section == section
-        and signal.heading == heading
-        and stands(levers, signal.lever, :reversed)
-    }
+pub spec fn is_cleared(
+  track: Track,
+  section: Str,
+  heading: Heading,
+  levers: Levers,
+  spent: Spent,
+) -> Bool {
+  not is_signalled(track, section, heading) or any signal in track.signals {
+    signal.section == section and signal.heading == heading and shows_off(signal, levers, spent)
+  }
+}
+
+// There are signals here for this heading, and they have route locking.
+pub spec fn is_route_start(track: Track, section: Str, heading: Heading) -> Bool {
+  is_signalled(track, section, heading) and track.route_starts.has((section, heading))
+}
+
+pub spec fn is_route_end(track: Track, section: Str, heading: Heading) -> Bool {
+  is_signalled(track, section, heading)
+    or listed_end(track, section, heading) is none | some(:buffers) | some(:outside)
+}
+
+// The signal is one that goes back to danger as a train takes the route from here.
+pub spec fn is_put_back(
+  track: Track,
+  section: Str,
+  heading: Heading,
+  levers: Levers,
+  spent: Spent,
+  signal: Signal,
+) -> Bool {
+  is_route_start(track, section, heading)
+    and track.signals.has(signal)
+    and signal.section == section
+    and signal.heading == heading
+    and shows_off(signal, levers, spent)
 }
 
 // These are the levers of all the signals here for this heading, and each of them is at danger.
@@ -159,12 +205,16 @@ pub spec fn are_at_danger(
   section: Str,
   heading: Heading,
   levers: Levers,
+  spent: Spent,
   named: [Lever],
 ) -> Bool {
   named.size > 0
     and (every lever in named {
-      stands(levers, lever, :normal) and any signal in track.signals {
-        signal.lever == lever and signal.section == section and signal.heading == heading
+      any signal in track.signals {
+        signal.lever == lever
+          and signal.section == section
+          and signal.heading == heading
+          and not shows_off(signal, levers, spent)
       }
     })
     and every signal in track.signals {
@@ -174,6 +224,12 @@ pub spec fn are_at_danger(
 
 pub spec fn listed_end(track: Track, section: Str, heading: Heading) -> End? {
   if heading is :up { track.up_ends.get(section) } else { track.down_ends.get(section) }
+}
+
+// The lever works points at one end of the section or the other.
+pub spec fn works_points(track: Track, section: Str, lever: Lever) -> Bool {
+  (track.up_ends.get(section) is some(:points(up)) and up.lever == lever)
+    or (track.down_ends.get(section) is some(:points(down)) and down.lever == lever)
 }
 
 pub spec fn has_leg(end: End, to: Str) -> Bool {
