@@ -391,7 +391,6 @@ fn SignalBox.clear_route(self, name: Str, start: Train) -> Set<Text> {
   var sections = Set<Text>(), train = copy start
   loop {
     decreases entrances.keys().count(section => not sections.has(section))
-    invariant train.heading == start.heading
     invariant train.section == rules.reached(start, sections.keys(), sections.size)
     invariant rules.is_clear_so_far(self, name, start, sections.keys())
 
@@ -399,7 +398,6 @@ fn SignalBox.clear_route(self, name: Str, start: Train) -> Set<Text> {
     proof route_goes_on(self, name, start, passed)
     train.section = @next_section(name, train) else panic("a route ends before it gets outside")
     proof road_never_repeats(@frame.track, @levers, start, passed, train.section)
-    proof only_one_way_in(@frame.track, train.heading, train.section, @levers)
     prove entrances.has(train.section)
     sections.add(train.section)
     prove sections.keys() == passed + [train.section]

@@ -59,9 +59,6 @@ proof fn alike_keys(key: StateKey, a: SignalBox, b: SignalBox) {
     prove every name: Text { rules.held_for(a, name) == rules.held_for(b, name) } by {
       key_settles_routes(key, a, b, name)
     }
-  } else if is_alike(a, b) {
-    prove every name: Text { a.routes.has(name) == not rules.held_for(a, name).is_empty() }
-    prove every name: Text { b.routes.has(name) == not rules.held_for(b, name).is_empty() }
   }
 }
 

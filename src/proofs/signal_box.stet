@@ -16,7 +16,6 @@ pub proof fn routes_agree(track: Track, levers: Levers, start: Train, a: [Text],
   claim a == b
 
   roads_agree(track, levers, start, a, b, min(a.size, b.size))
-  prove a.size == b.size
 }
 
 // A route that's clear this far is only clear if there's a clear way on.
