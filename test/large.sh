@@ -38,3 +38,22 @@ awk 'BEGIN {
 echo "place mail at s0 heading down, run mail" | "$PROGRAM" line > out
 [ "$(wc -l < out)" -eq 100002 ]
 [ "$(tail -n 1 out)" = "mail has left." ]
+
+# The whole of that line is one route, with points at its far end.
+sed '$d' line > route
+cat >> route <<'END'
+lever 1
+lever 2
+points 2 s100000 to main or yard
+track main to outside
+track yard to buffers
+signal 1 stops down trains at s0
+route down from s0
+END
+code=0
+echo "place mail at s0 heading down, pull 1, advance mail, pull 2, run mail" \
+  | "$PROGRAM" route > out || code=$?
+[ "$code" = 1 ]
+[ "$(sed -n 6p out)" = "  mail is routed over the points at s100000." ]
+[ "$(grep -c 'routed to main\.$' out)" -eq 100000 ]
+[ "$(tail -n 1 out)" = "mail has left." ]
