@@ -353,11 +353,7 @@ fn SignalBox.route_to_follow(self, name: Str, train: Train) -> Route? {
   }
 
   claim if rules.takes_route(self, train) {
-    if succeeds {
-      result is not none and rules.has_clear_route(self, name, train)
-    } else {
-      true
-    }
+    fails or (result is not none and rules.has_clear_route(self, name, train))
   } else {
     succeeds and identical(result, @routes.get(name))
   }
