@@ -50,4 +50,6 @@
 - A suggestion may move trains, since nothing else frees a lever that a train holds.
 - The search gives up after about 90,000 trial moves, which is about a second on a frame of 180 levers.
   So on a large frame it may miss a way of just a few moves, and it then has to say that it gave up.
+  Each try at passing a signal looks along its route, so a blocked route of 10,000 sections makes it
+  take about four seconds, and one of 100,000 takes over a minute.
   It only says that nothing can free a lever if it has tried every state that can be reached.

@@ -26,11 +26,12 @@ each move on a line of its own, or put commas between them, so a suggestion can 
 | `advance goods` | Moves it into the next section, or out of the layout. |
 | `run goods` | Moves it as far as it can go. |
 | `turn goods` | Has it head the other way. |
-| `show` | Says how each lever stands and whether it's free, and where the trains are. |
+| `show` | Says how each lever stands and whether it's free, where the trains are, and which signals are back at danger. |
 | `help` | Lists the moves. |
 
 A train is stopped by a signal at danger, trailing points that are set against it, another train, or
-buffers. Points can't be moved while a train stands on them.
+buffers. Points can't be moved while a train stands on them. A frame with [routes](#routes) refuses
+more.
 
 ## Describing a frame
 [examples/ashcombe.frame](examples/ashcombe.frame) is a whole box. Write one statement on each line,
@@ -88,29 +89,67 @@ Any lock may end with conditions, as in `1 holds 2 when 3 reversed and 4 normal`
 while all of them are met. A lever in a condition is itself refused if moving it would leave a `locks`
 or a `released by` broken.
 
+### Routes
+`route up from cutting` (or `down`) puts route locking on all the signals that stop up trains at
+cutting. A line above it has to have such a signal. Repeating it is harmless.
+
+A train that passes those signals takes a *route*. It begins with the next section and follows the
+points as they lie, up to and including the first section that has a signal for that heading or ends
+at buffers or outside. A train that goes straight outside has an empty route. The signal's lever can
+be pulled whatever is ahead, but the train only passes if the whole route is clear. `run` takes each
+route as it comes to it, and stops where one isn't clear.
+
+Each section is *held* for the train until it arrives there, so points come free behind it one
+section at a time. Meanwhile:
+- Points in a held section can't move, and `show` calls their lever locked.
+- No other train may enter a held section or be placed in it. It doesn't count for `train at`.
+- The train can't turn, and its line names the route's last section.
+
+As a train takes a route, even an empty one, each of those signals that was off goes back to danger,
+until its lever is replaced and pulled again. The lever stays reversed, with all its locking, and its
+signals at other places or for the other heading are unaffected. At Ashcombe, with 12 pulled:
+
+    > advance passenger
+    passenger is at east, heading up, routed to loop.
+    Signal 12 (Up home) at cutting is back at danger.
+    > replace 12, pull 6
+    Replaced 12 (Up home).
+    Can't pull 6 (Yard points):
+      passenger is routed over the points at neck.
+      To free it: advance passenger, advance passenger
+
 ## What's proved, and what's tested
 The claims are written in the terms of [src/rules.stet](src/rules.stet), which says what each move
 means without calling the code that makes it. These are proved for every frame, and however its
 levers and trains stand:
 - Practice starts on the frame that was read, with every lever normal and no trains.
 - A refused move changes nothing, and its answer begins with "Can't". A move that's made changes only
-  its own lever or train. That goes for every command, including `run`. A line with a mistake changes
-  nothing.
+  its own lever and that lever's signals, or its own train, that train's route and the route signals
+  that it passes. That goes for every command, including `run`. A line with a mistake changes nothing.
 - A lever moves exactly when it has somewhere to go and nothing holds it. If it's held, the refusal
-  has every lock that holds it and every train on its points, and no other.
+  has every lock that holds it, every train on its points and every held section with its points, and
+  no other. Their order is only tested.
 - No order of moves leaves a `locks` or a `released by` broken, and a mutual lock refuses whichever
   of its levers is pulled second.
-- A train is placed exactly when its name is new and the section exists and is empty.
-- A train advances exactly when the signals allow it and the points, as they lie, lead to an empty
-  section or outside, and that's where it goes.
-- A `run` is refused exactly when an `advance` would be. Each of its steps keeps the same rules, and
-  it always ends: outside, where the train can go no further, or back at its start after one lap.
-- The reason that a train is refused or stops is true. The signals that are named are all those for
-  its section and heading, and are at danger. The points are set against it, or the other train is
-  where it would have gone. If there are several reasons, which one is given is only tested.
+- A train is placed exactly when its name is new and the section exists, is empty and isn't held. It
+  turns exactly when nothing is held for it.
+- A train advances exactly when the signals allow it, the points, as they lie, lead outside or to a
+  section that no other train is in or has held, and any route that it would take is clear in the
+  same way. That's where it goes, and the rest of that route is then held for it.
+- A train that has taken a route can always advance to its end, by exactly those sections. No other
+  move shifts the train or changes what's held for it.
+- A signal with route locking never lets two trains by on one pull. A train only passes while one of
+  the signals is off, it leaves them all at danger, and only pulling a signal's lever brings it off.
+- In a frame with no routes, no section is ever held and no train puts a signal back to danger.
+- A `run` is refused exactly when an `advance` would be. Each of its steps is an advance, and it
+  always ends: outside, where the train can go no further, or back at its start after one lap.
+- The reason that a train is refused or stops is true, and signals are named first. Those that are
+  named are all those for its section and heading, and are at danger. The points are set against it,
+  or the other train is in or has held a section that it needs, and any route is clear up to there.
+  If one section has both points and a train in the way, which is given is only tested.
 - No two trains are ever in one section, and points never move under a train.
 - The track of any frame that's accepted joins up both ways. So a train that advances and is turned
-  at once can only go back the way it came, and only a signal can stop it.
+  at once can only go back the way it came, and only a signal, or the route from it, can stop it.
 - A suggestion is legal at every step, and frees the lever. Each is also played on a copy of the box
   before it's shown.
 - When the search says that no sequence can free a lever, no sequence of pulling, replacing,
@@ -124,10 +163,12 @@ or a suggestion is put into words. So these are only tested:
   After `holds`, lists of up to four levers are tried with every mix of positions. Each has to be
   a mistake or mean one line for each lever, as its positions call for.
 - That each move that's typed is tried once, in its turn.
+- That a frame with no `route` line gives the same answers as it did before there were routes.
 - The rest of the wording, what `show` prints, and the exit codes.
 - That the search finds a way rather than giving up, which way it prefers, and how long it takes.
   On a large frame it can miss a way of just a few moves, so giving up doesn't mean that there's none.
 
 Most of that is compared with a plain model, which works out the answers to generated moves. Its
-frames have five levers, two trains, any layout of five sections, and locks with up to three
-conditions. test/large.sh runs a frame of 180 levers and a line of 100,000 sections.
+frames have five levers, two trains, any layout of five sections, with or without routes, and locks
+with up to three conditions. test/large.sh runs a frame of 180 levers, and a line and a route of
+100,000 sections.
