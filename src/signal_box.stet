@@ -293,6 +293,11 @@ pub fn SignalBox.run(edit self, name: Str) -> Journey {
     prove entrances.has(train.section)
     spec sections = sections + [train.section]
     arrivals.push(Arrival { section: train.section, routed_to: @routed_to(name), spent })
+
+    // Without these, the proof of a full circle needs the longer search.
+    prove sections == arrivals.map(arrival => arrival.section)
+    prove rules.is_journey(old self, name, start, sections)
+    prove rules.has_made(old self, self, name, arrivals)
     spec had_visited = visited
     if not visited.add(train.section) { return Journey { heading, arrivals, end: :full_circle } }
     proof one_fewer_to_visit(entrances.keys(), had_visited, visited, train.section)
