@@ -1,9 +1,13 @@
 # Notes
 
 ## Open questions
-- Should the message for an unknown statement list `route`? It still says `expected lever, track,
-  points, signal, train or a lever's number`, since a frame with no `route` line has to give the same
-  answers as before.
+- Should `remove` take off a train that's partway along a route? Its ticket says "from wherever it
+  stands", but doesn't mention routes, and rule 10 says that such a train can always go on, whatever
+  other moves are made. So for now it's refused, as `turn` is: `Can't remove goods: it's routed to
+  loop.` To allow it, rule 10 needs an exception, and the held sections would have to come free.
+- What should be said of a lever that only `remove` can free? It used to be "No sequence of moves can
+  free it", which would now break rule 7, and `remove` can't be suggested. So for now it's "A brief
+  search found no way to free it."
 
 ## Rules that must always hold
 1. A refused move changes nothing.
@@ -20,6 +24,8 @@
     other moves are made meanwhile.
 11. A signal with route locking never lets two trains by on one pull.
 12. Route locking does nothing in a frame with no `route` line.
+13. Removing a train moves no lever and no other train, and changes no signal.
+14. No suggestion ever has `remove` in it.
 
 ## Other rules
 - Keywords may be in capitals, but the names of trains and sections have to match exactly.
@@ -28,6 +34,7 @@
   A tab counts as a space, even in a label.
 - A frame with mistakes runs no moves, and the first mistake on each of its lines is reported. Ends
   that lead nowhere are reported once there are no other mistakes.
+- The message for an unknown statement lists every kind, including `route`, in every frame.
 - A lock can't name the same lever twice, even in its conditions.
 - A lever in a condition is refused if moving it would leave a lock broken. With `1 locks 2 when 3
   reversed`, 1 and 2 may both be pulled while 3 is normal, and then 3 can't be.
@@ -39,6 +46,7 @@
   a section that's held for one. Along a route, that goes for each section in its turn.
 - A train fills one section, and may be placed in any empty one that isn't held, whatever the signals
   show. Placing a train gives it no route.
+- A train that's placed under the name of one that was removed is a new one, and is listed last.
 - A signal without route locking stays off after a train has passed it, until its lever is replaced.
 - A `route` line also covers signals for its section and heading that are written below it.
 - A train that faces buffers never passes its signals, so it takes no route and they stay off.
@@ -47,9 +55,10 @@
   even if that's partway along a route.
 - Only a lever's refusal comes with a suggestion. It's short, but not always the shortest: it prefers
   moves that bear on what's in the way, and sending a train on to turning it back.
-- A suggestion may move trains, since nothing else frees a lever that a train holds.
+- A suggestion may advance and turn trains, since that's how real working frees a lever that they hold.
 - The search gives up after about 90,000 trial moves, which is about a second on a frame of 180 levers.
   So on a large frame it may miss a way of just a few moves, and it then has to say that it gave up.
   Each try at passing a signal looks along its route, so a blocked route of 10,000 sections makes it
   take about four seconds, and one of 100,000 takes over a minute.
-  It only says that nothing can free a lever if it has tried every state that can be reached.
+  It only says that nothing can free a lever if it has tried every state that can be reached, and
+  every way that the levers could be worked with the trains gone.
