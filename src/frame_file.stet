@@ -60,7 +60,7 @@ fn read_statement(edit frame: Frame, edit disputed: List<Join>, edit words: Word
   } else if words.is_at_number() {
     read_rules(frame, edit words)
   } else {
-    fail words.unexpected("lever, track, points, signal, train or a lever's number")
+    fail words.unexpected("lever, track, points, signal, route, train or a lever's number")
   }
 
   add_locks(edit frame, edit words, rules, line)

@@ -593,3 +593,28 @@ test "no move is made if a route has no signal" with scenarios {
     }
   })
 }
+
+const yard = """
+  lever 1 Home
+  lever 2 Yard points
+  lever 3 Point lock
+  lever 4 Starter
+  track outside to approach to junction
+  points 2 junction to main or yard
+  track main to outside
+  track yard to buffers
+  signal 1 stops down trains at approach
+  signal 4 stops down trains at main
+  3 holds 2
+  train at junction holds 3
+  """
+
+test "the message for an unknown statement lists route, in a frame that has none" with scenarios {
+  with_tool(() => {
+    expect run_frame("{yard}\npath down from approach\n", "pull 1\n") == CommandResult {
+      exit_code: 2,
+      stderr: "box.frame, line 13: expected lever, track, points, signal, route, train "
+        + "or a lever's number, but found \"path\"\n",
+    }
+  })
+}
