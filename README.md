@@ -26,6 +26,7 @@ each move on a line of its own, or put commas between them, so a suggestion can 
 | `advance goods` | Moves it into the next section, or out of the layout. |
 | `run goods` | Moves it as far as it can go. |
 | `turn goods` | Has it head the other way. |
+| `remove goods` | Takes it off the layout, whatever the signals show. Every lever and signal stays as it was. |
 | `show` | Says how each lever stands and whether it's free, where the trains are, and which signals are back at danger. |
 | `help` | Lists the moves. |
 
@@ -103,7 +104,7 @@ Each section is *held* for the train until it arrives there, so points come free
 section at a time. Meanwhile:
 - Points in a held section can't move, and `show` calls their lever locked.
 - No other train may enter a held section or be placed in it. It doesn't count for `train at`.
-- The train can't turn, and its line names the route's last section.
+- The train can't turn or be removed, and its line names the route's last section.
 
 As a train takes a route, even an empty one, each of those signals that was off goes back to danger,
 until its lever is replaced and pulled again. The lever stays reversed, with all its locking, and its

@@ -10,6 +10,7 @@ pub type Command =
   | advance(name: Text)
   | run(name: Text)
   | turn(name: Text)
+  | remove(name: Text)
   | show
   | help
 
@@ -20,6 +21,7 @@ pub const help = """
   advance goods                          move it into the next section
   run goods                              move it as far as it can go
   turn goods                             have it head the other way
+  remove goods                           take it off the layout
   show                                   say how everything stands
   Put each move on a line of its own, or put commas between them.
   """
@@ -44,6 +46,7 @@ fn read_command(edit words: Words) -> Command {
   if words.eat("advance") { return :advance(words.name("a train's name")) }
   if words.eat("run") { return :run(words.name("a train's name")) }
   if words.eat("turn") { return :turn(words.name("a train's name")) }
+  if words.eat("remove") { return :remove(words.name("a train's name")) }
   if words.eat("show") { return :show }
   if words.eat("help") { return :help }
   fail words.unexpected("a move (\"help\" lists them)")
@@ -80,6 +83,7 @@ test "a train's move reads back as it's written, even if the train is named afte
 test "a move that's cut short or has no heading is a mistake" {
   (line, message) = each(
     ("advance", "expected a train's name, but the line ends"),
+    ("remove", "expected a train's name, but the line ends"),
     ("place goods at", "expected a section's name, but the line ends"),
     ("place goods at a heading", "expected \"up\" or \"down\", but the line ends"),
     ("place goods at a heading west", "expected \"up\" or \"down\", but found \"west\""),

@@ -32,6 +32,7 @@ type Action =
   | advance(Name)
   | run(Name)
   | turn(Name)
+  | remove(Name)
 
 type Actions = List<Action> where it.size <= 30
 
@@ -263,6 +264,15 @@ fn Model.after(self, world: World, action: Action) -> Model {
 
       next.trains[Int(name)] = (at, not is_down)
     }
+    :remove(name) => {
+      _ = @train(name)
+      if @held[Int(name)].last() is some(end) {
+        fail Refused { reason: "it's routed to {end.name}" }
+      }
+
+      next.trains[Int(name)] = none
+      next.placed.retain(other => other != name)
+    }
     :advance(name) => next.advance(world.railway, name)
     :run(name) => next = @ran(world.railway, name).0
   }
@@ -281,6 +291,7 @@ fn Model.typed(self, action: Action) -> Text {
     :advance(name) => "advance {name.name}"
     :run(name) => "run {name.name}"
     :turn(name) => "turn {name.name}"
+    :remove(name) => "remove {name.name}"
   }
 }
 
@@ -390,6 +401,7 @@ fn check_answer(model: Model, world: World, action: Action, answer: [Text]) -> M
   expect answer == match action {
     :throw_over(lever) => ["{if next.is_reversed[lever] { "Pulled" } else { "Replaced" }} {lever}."]
     :place(name, _, _) | :turn(name) => [next.train_text(name)]
+    :remove(name) => ["Removed {name.name}."]
     :advance(name) => {
       var moved = copy model
       moved.advance(world.railway, name)
@@ -431,6 +443,7 @@ fn check_long_play(layout: Layout, edit rng: Rng) -> ignorable List<Text> {
   lines = random_lines(rng.below(9), edit rng)
   choices = suggestible() + Name.all.map(name => Action.run(name))
   check_play(layout, lines, List.filled_by(150, _ => {
+    if rng.chance(0.02) { return Action.remove(Name.all[rng.below(2)]) }
     if rng.chance(0.9) { return choices[rng.below(choices.size)] }
     Action.place(Name.all[rng.below(2)], random_place(edit rng), rng.chance(0.5))
   }))
@@ -458,7 +471,7 @@ fn check_play_with_routes(edit rng: Rng) -> ignorable List<Text> {
     List
       .filled_by(60, _ => {
         name = Name.all[rng.below(2)]
-        turn: List<Action> = match rng.below(8) {
+        turn: List<Action> = match rng.below(9) {
           0 => [:place(name, :a, true), :advance(name)]
           1 => [:place(name, :y, false), :advance(name)]
           2 => [
@@ -467,6 +480,7 @@ fn check_play_with_routes(edit rng: Rng) -> ignorable List<Text> {
           ]
           3 => [:run(name)]
           4 => [:turn(name), :run(name)]
+          5 => [:advance(name), :remove(Name.all[rng.below(2)])]
           else => [:throw_over(random_number(edit rng)), :throw_over(random_number(edit rng))]
         }
 
@@ -509,6 +523,7 @@ test "the long plays meet the rarer cases" {
     "reversed and",
     ", turn goods",
     "No sequence",
+    "Removed",
   ]
   for phrase in phrases { expect said.any(line => line.contains(phrase)) }
 }
@@ -521,7 +536,13 @@ test "the long plays with routes meet the rarer cases" {
   }
 
   phrases = [
-    "is routed over", "it's routed to", "is held for goods", "is held for pilot", "back at danger",
+    "is routed over",
+    "it's routed to",
+    "is held for goods",
+    "is held for pilot",
+    "back at danger",
+    "Removed",
+    "remove goods: it's routed",
   ]
   for phrase in phrases { expect said.any(line => line.contains(phrase)) }
 }

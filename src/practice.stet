@@ -23,6 +23,7 @@ spec fn is_allowed(box: SignalBox, command: Command) -> Bool {
     :place(name, train) => rules.may_place(box, name, train)
     :advance(name) | :run(name) => rules.may_advance(box, name)
     :turn(name) => rules.may_turn(box, name)
+    :remove(name) => rules.may_remove(box, name)
     :show | :help => true
   }
 }
@@ -34,6 +35,7 @@ spec fn is_carried_out(before: SignalBox, after: SignalBox, command: Command) ->
     :advance(name) => rules.has_advanced(before, after, name)
     :run(name) => any journey: Journey { rules.has_run(before, after, name, journey) }
     :turn(name) => rules.has_turned(before, after, name)
+    :remove(name) => rules.has_removed(before, after, name)
     :show | :help => identical(after, before)
   }
 }
@@ -75,6 +77,7 @@ pub fn Practice.answer(edit self, command: Command) -> List<Text> {
     :advance(name) => @advance_train(name)
     :run(name) => @run_train(name)
     :turn(name) => @move_train("turn", name, (edit box) => box.turn(name))
+    :remove(name) => @remove_train(name)
     :show => wording.overview(@box)
     :help => commands.help.lines().map(line => "{line}")
   }
@@ -114,4 +117,9 @@ fn Practice.advance_train(edit self, name: Str) -> List<Text> {
 fn Practice.run_train(edit self, name: Str) -> List<Text> {
   journey = @box.run(name) catch refusal { return @refuse_train("run", name, refusal) }
   wording.journey_lines(@box, name, journey)
+}
+
+fn Practice.remove_train(edit self, name: Str) -> List<Text> {
+  @box.remove(name) catch refusal { return @refuse_train("remove", name, refusal) }
+  ["Removed {name}."]
 }

@@ -82,7 +82,7 @@ test "a train's refusal is explained" {
     == ["Can't place goods: there's already a train with that name."]
   expect last_answer(branch, "place pilot at shed heading up")
     == ["Can't place pilot: there's no section named shed."]
-  verb = each("advance", "run", "turn")
+  verb = each("advance", "run", "turn", "remove")
   expect last_answer(branch, "{verb} ghost") == ["Can't {verb} ghost: there's no such train."]
 }
 
@@ -186,6 +186,20 @@ test "a train can't turn until it has come to the end of its route" {
     == ["Can't turn mail: it's routed to platform."]
   expect last_answer(merging, "{mail_is_routed}, run mail, turn mail")
     == ["mail is at platform, heading up."]
+}
+
+test "a train can't be removed until it has come to the end of its route" {
+  expect last_answer(merging, "{mail_is_routed}, remove mail")
+    == ["Can't remove mail: it's routed to platform."]
+  expect last_answer(merging, "{mail_is_routed}, remove mail, advance mail")
+    == ["mail is at junction, heading down, routed to platform."]
+  expect last_answer(merging, "{mail_is_routed}, run mail, remove mail") == ["Removed mail."]
+}
+
+test "removing a train leaves another's route held" {
+  moves = "place van at branch heading down, {mail_is_routed}, remove van"
+  expect last_answer(merging, "{moves}, place van at bridge heading up")
+    == ["Can't place van: bridge is held for mail."]
 }
 
 test "a refusal gives locks, standing trains, and then routes by the order of placing" {

@@ -173,7 +173,16 @@ pub spec fn has_turned(before: SignalBox, after: SignalBox, name: Str) -> Bool {
     and now.heading != was.heading
 }
 
-pub spec fn explains_turn(box: SignalBox, name: Str, refusal: TrainRefusal) -> Bool {
+pub spec fn may_remove(box: SignalBox, name: Str) -> Bool {
+  box.trains.has(name) and held_for(box, name).is_empty()
+}
+
+// The train is gone, and no lever, signal, route or other train is any different.
+pub spec fn has_removed(before: SignalBox, after: SignalBox, name: Str) -> Bool {
+  only_moves(before, after, name) and not after.trains.has(name)
+}
+
+pub spec fn explains_turn_or_remove(box: SignalBox, name: Str, refusal: TrainRefusal) -> Bool {
   match refusal {
     :no_such_train => not box.trains.has(name)
     :routed(last) => held_for(box, name).last() == last

@@ -204,12 +204,26 @@ pub fn SignalBox.turn(edit self, name: Str) {
   claim succeeds == rules.may_turn(old self, name)
   claim if succeeds { rules.has_turned(old self, self, name) }
   claim if fails refusal {
-    identical(self, old self) and rules.explains_turn(self, name, refusal)
+    identical(self, old self) and rules.explains_turn_or_remove(self, name, refusal)
   }
 
   if @routed_to(name) is some(last) { fail TrainRefusal.routed(last) }
   edit train = @trains.get(name) else fail TrainRefusal.no_such_train
   train.heading = train.heading.opposite()
+}
+
+// Takes the train off the layout. A routed train is refused, since no move may keep it from the end
+// of its route.
+pub fn SignalBox.remove(edit self, name: Str) {
+  claim succeeds == rules.may_remove(old self, name)
+  claim if succeeds { rules.has_removed(old self, self, name) }
+  claim if fails refusal {
+    identical(self, old self) and rules.explains_turn_or_remove(self, name, refusal)
+  }
+
+  if not @trains.has(name) { fail TrainRefusal.no_such_train }
+  if @routed_to(name) is some(last) { fail TrainRefusal.routed(last) }
+  @trains.retain((other, _) => other != name)
 }
 
 // Moves the train into the next section, or out of the layout. Returns the signals that it put back
