@@ -7,7 +7,8 @@ import ./signal_box { LeverRefusal, SignalBox, TrainRefusal, routes_agree }
 import ./track { Signal }
 import ./trains { Train, occupant }
 
-// The moves that a search may make. Placing a train never frees a lever.
+// The moves that a search may make. Placing a train never frees a lever, and removing one isn't
+// real working.
 pub type Move = lever(Setting) | advance(name: Text) | turn(name: Text)
 
 pub type Hint = moves(List<Move>) | impossible | not_found
@@ -74,12 +75,22 @@ pub fn find(box: SignalBox, goal: Setting, max_tries: Int = brief) -> Hint {
         if not frees(box, moves, goal) { panic("a search only makes moves that the box allows") }
         return :moves(moves)
       }
-      :out_of_moves if strategy is :exhaustive => return :impossible
+      :out_of_moves if strategy is :exhaustive => {
+        is_hopeless = box.trains.is_empty() or is_stuck_without_trains(box, goal, max_tries)
+        return if is_hopeless { :impossible } else { :not_found }
+      }
       :out_of_moves | :out_of_tries => {}
     }
   }
 
   :not_found
+}
+
+// A trainee can remove trains, though a search can't. Says whether that's sure to be no help.
+fn is_stuck_without_trains(box: SignalBox, goal: Setting, max_tries: Int) -> Bool {
+  bare = box.without_trains()
+  bare.lever_refusal(goal) is not none
+    and search(bare, goal, :exhaustive, max_tries) is :out_of_moves
 }
 
 // Says whether the box would allow each of the moves in turn, and then the goal.

@@ -166,7 +166,7 @@ test "a signal is pulled afresh, once the train ahead is off its route, in a lar
   ])
 }
 
-test "a lever is impossible if its train needs a fresh pull that can't be had" {
+test "no way is found if a lever's train needs a fresh pull that can't be had" {
   var box = box_of(2, """
     track buffers to a to outside
     signal 1 stops down trains at a
@@ -178,5 +178,24 @@ test "a lever is impossible if its train needs a fresh pull that can't be had" {
   expect find(box, put_back(1)) == :moves([:advance("goods")])
   box.advance("goods")
   box.place("mail", Train { section: "a", heading: :down })
-  expect find(box, put_back(1)) == :impossible
+  expect search(box, put_back(1), :exhaustive, brief) == :out_of_moves
+  expect find(box, put_back(1)) == :not_found
+}
+
+const shut_in = "track buffers to a to buffers\ntrain at a holds 2\n"
+
+test "a lever that removing a train would free isn't called impossible, and gets no suggestion" {
+  var box = box_of(3, "{shut_in}1 released by 2\n1 released by 3")
+  box.place("goods", Train { section: "a", heading: :down })
+  expect find(box, pull(each(1, 2))) == :not_found
+}
+
+test "a lever is still impossible if it would be with the trains gone" {
+  var box = box_of(6, "{shut_in}train at a holds 3, 4, 5, 6\n1 released by 2\n1 locks 2")
+  box.place("goods", Train { section: "a", heading: :down })
+  expect find(box, pull(1)) == :impossible
+
+  // That's enough tries while the train holds the other levers, but not once it's gone.
+  expect search(box, pull(1), :exhaustive, 20) == :out_of_moves
+  expect find(box, pull(1), max_tries: 20) == :not_found
 }

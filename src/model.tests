@@ -323,11 +323,14 @@ fn suggestible() -> List<Action> {
     + Name.all.map(name => Action.turn(name))
 }
 
-// This places trains too, which the search and its proof leave out. One heading will do, as they
-// turn.
-fn Model.can_ever(self, world: World, goal: Action) -> Bool {
-  placings = Name.all.flat_map(name => Place.all.map(at => Action.place(name, at, true)))
-  actions = suggestible() + placings
+// A trainee can also place and remove trains. One heading will do, as they turn.
+fn every_action() -> List<Action> {
+  suggestible()
+    + Name.all.flat_map(name => Place.all.map(at => Action.place(name, at, true)))
+    + Name.all.map(name => Action.remove(name))
+}
+
+fn Model.can_ever(self, world: World, goal: Action, actions: [Action]) -> Bool {
   var reached = Set.of([self]), done = 0
   while done < reached.size {
     model = copy reached.key_at(done)
@@ -369,8 +372,15 @@ fn check_refusal(model: Model, world: World, lever: Number, answer: [Text]) {
 
   hint = answer[answer.size - 1]
   moves = hint.strip_prefix("  To free it: ") else {
-    expect hint == "  No sequence of moves can free it."
-    expect not model.can_ever(world, :throw_over(lever))
+    // These frames are small enough that only a lever which needs `remove` defeats the search.
+    expect not model.can_ever(world, :throw_over(lever), suggestible())
+    expect hint
+      == if model.can_ever(world, :throw_over(lever), every_action()) {
+        "  A brief search found no way to free it."
+      } else {
+        "  No sequence of moves can free it."
+      }
+
     return
   }
 
@@ -508,7 +518,7 @@ test "the program agrees with the model over long plays with routes" {
 
 test "the long plays meet the rarer cases" {
   var said = List<Text>()
-  for seed in 0..60 {
+  for seed in 0..200 {
     var rng = random.new(seed)
     layout = model_track.random_layout(edit rng)
     said.append(check_long_play(layout, edit rng))
@@ -523,6 +533,7 @@ test "the long plays meet the rarer cases" {
     "reversed and",
     ", turn goods",
     "No sequence",
+    "found no way",
     "Removed",
   ]
   for phrase in phrases { expect said.any(line => line.contains(phrase)) }

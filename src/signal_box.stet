@@ -84,6 +84,11 @@ pub fn SignalBox.new(take frame: Frame) -> SignalBox {
   }
 }
 
+// Returns a box whose levers stand as these do, and that no train has ever been in.
+pub fn SignalBox.without_trains(self) -> SignalBox {
+  SignalBox { frame: @frame, levers: @levers, trains: Map(), routes: Map(), spent: Set() }
+}
+
 // Returns why the lever can't be moved to that position, or none if it can.
 pub fn SignalBox.lever_refusal(self, move: Setting) -> LeverRefusal? {
   // A lever moves if, and only if, nothing holds it.
