@@ -34,6 +34,9 @@ A train is stopped by a signal at danger, trailing points that are set against i
 buffers. Points can't be moved while a train stands on them. A frame with [routes](#routes) refuses
 more.
 
+A suggestion teaches real working, so it never uses `remove`. If that's the only way to free a lever,
+the search just says that it found none.
+
 ## Describing a frame
 [examples/ashcombe.frame](examples/ashcombe.frame) is a whole box. Write one statement on each line,
 and introduce a lever or a section before a lock or a signal names it. `#` begins a comment, here and
@@ -134,6 +137,9 @@ levers and trains stand:
   of its levers is pulled second.
 - A train is placed exactly when its name is new and the section exists, is empty and isn't held. It
   turns exactly when nothing is held for it.
+- A train is removed exactly when it's there and nothing is held for it. It's then gone, and every
+  lever, signal, route and other train is as it was. The order in which trains are listed is only
+  tested.
 - A train advances exactly when the signals allow it, the points, as they lie, lead outside or to a
   section that no other train is in or has held, and any route that it would take is clear in the
   same way. That's where it goes, and the rest of that route is then held for it.
@@ -152,10 +158,9 @@ levers and trains stand:
 - The track of any frame that's accepted joins up both ways. So a train that advances and is turned
   at once can only go back the way it came, and only a signal, or the route from it, can stop it.
 - A suggestion is legal at every step, and frees the lever. Each is also played on a copy of the box
-  before it's shown.
-- When the search says that no sequence can free a lever, no sequence of pulling, replacing,
-  advancing and turning can. That placing more trains can't either is only tested. The proof
-  assumes Stet's model of Maps and Sets.
+  before it's shown. Its steps only pull, replace, advance and turn, so none is a `remove`.
+- When the search says that no sequence can free a lever, no sequence of moves can, even one that
+  places or removes trains. The proof assumes Stet's model of Maps and Sets.
 
 Of a list after `holds`, it's proved that the levers that are read all have a position, or none has.
 Otherwise the proofs begin once a frame or a move has been read, and end before a reason, a journey

@@ -59,6 +59,20 @@ spec fn has_no_way_to(start: SignalBox, goal: Setting) -> Bool {
   every moves: List<Move> { not is_way_to(start, moves, goal) }
 }
 
+// Moves of any kind, even placing and removing, take the box through these states to the end.
+spec fn is_any_path(start: SignalBox, passed: [SignalBox], end: SignalBox) -> Bool {
+  before = passed.last() else return identical(end, start)
+  is_any_path(start, passed[..passed.size - 1], before) and rules.is_any_move(before, end)
+}
+
+spec fn is_held_for_good(start: SignalBox, goal: Setting) -> Bool {
+  every passed: List<SignalBox> {
+    every end: SignalBox {
+      if is_any_path(start, passed, end) { not rules.may_throw(end, goal) }
+    }
+  }
+}
+
 // `goal` is a move that the box has refused.
 pub fn find(box: SignalBox, goal: Setting, max_tries: Int = brief) -> Hint {
   proved require not rules.may_throw(box, goal)
@@ -67,7 +81,7 @@ pub fn find(box: SignalBox, goal: Setting, max_tries: Int = brief) -> Hint {
   claim if result is :moves(moves) { is_way_to(box, moves, goal) }
 
   // A trainee is never told to give up on a lever that could be freed.
-  claim if result is :impossible { has_no_way_to(box, goal) }
+  claim if result is :impossible { is_held_for_good(box, goal) }
 
   for strategy in Strategy.all {
     match search(box, goal, strategy, max_tries) {
@@ -76,7 +90,9 @@ pub fn find(box: SignalBox, goal: Setting, max_tries: Int = brief) -> Hint {
         return :moves(moves)
       }
       :out_of_moves if strategy is :exhaustive => {
-        is_hopeless = box.trains.is_empty() or is_stuck_without_trains(box, goal, max_tries)
+        proof trains_are_no_help(box, box, goal)
+        is_bare = box.trains.is_empty() and box.spent.is_empty()
+        is_hopeless = is_bare or is_stuck_without_trains(box, goal, max_tries)
         return if is_hopeless { :impossible } else { :not_found }
       }
       :out_of_moves | :out_of_tries => {}
@@ -89,6 +105,7 @@ pub fn find(box: SignalBox, goal: Setting, max_tries: Int = brief) -> Hint {
 // A trainee can remove trains, though a search can't. Says whether that's sure to be no help.
 fn is_stuck_without_trains(box: SignalBox, goal: Setting, max_tries: Int) -> Bool {
   bare = box.without_trains()
+  proof trains_are_no_help(box, bare, goal)
   bare.lever_refusal(goal) is not none
     and search(bare, goal, :exhaustive, max_tries) is :out_of_moves
 }

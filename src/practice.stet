@@ -48,6 +48,9 @@ pub fn Practice.answer(edit self, command: Command) -> List<Text> {
     identical(@box, old @box) and @has_refused
   }
 
+  // So "No sequence of moves can free it" speaks for every command.
+  claim rules.is_any_move(old @box, @box)
+
   // A routed train stays where it is and keeps its route, whatever else is done.
   claim every name: Text {
     if not rules.held_for(old @box, name).is_empty()

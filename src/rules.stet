@@ -58,6 +58,18 @@ pub spec fn may_throw(box: SignalBox, move: Setting) -> Bool {
     }
 }
 
+pub spec fn has_same_levers(a: SignalBox, b: SignalBox) -> Bool {
+  identical(a.frame, b.frame)
+    and every lever: Lever { a.levers.reversed.has(lever) == b.levers.reversed.has(lever) }
+}
+
+// What any move at all may do: one lever is thrown as the rules allow, or anything happens to the
+// trains.
+pub spec fn is_any_move(before: SignalBox, after: SignalBox) -> Bool {
+  has_same_levers(before, after)
+    or any move: Setting { may_throw(before, move) and has_thrown(before, after, move) }
+}
+
 // The lever stands as it was asked to, its signals are no longer spent, and nothing else is any
 // different.
 pub spec fn has_thrown(before: SignalBox, after: SignalBox, move: Setting) -> Bool {

@@ -273,3 +273,93 @@ proof fn no_way_out(start: SignalBox, goal: Setting, seen: Set<StateKey>) {
     }
   }
 }
+
+// `bare` has the box's levers, and no trains or spent signals.
+spec fn is_bare_twin(bare: SignalBox, box: SignalBox) -> Bool {
+  rules.has_same_levers(bare, box) and bare.trains.is_empty() and bare.spent.is_empty()
+}
+
+// Trains only ever get in a lever's way.
+proof fn throws_without_trains(box: SignalBox, bare: SignalBox, move: Setting) {
+  require is_bare_twin(bare, box) and rules.may_throw(box, move)
+  claim rules.may_throw(bare, move)
+}
+
+// At most `count` legal moves bring an empty box's levers to stand as they do at the end.
+spec fn can_copy_levers(bare: SignalBox, count: Int, end: SignalBox) -> Bool {
+  any moves: List<Move> {
+    any twin: SignalBox {
+      moves.size <= count and is_legal_path(bare, moves, twin) and is_bare_twin(twin, end)
+    }
+  }
+}
+
+proof fn copies_move(
+  bare: SignalBox,
+  count: Int,
+  moves: [Move],
+  twin: SignalBox,
+  before: SignalBox,
+  end: SignalBox,
+) {
+  require is_legal_path(bare, moves, twin) and is_bare_twin(twin, before)
+  require rules.is_any_move(before, end) and moves.size < count <= Size.max_items()
+  claim can_copy_levers(bare, count, end)
+
+  prove every move: Setting {
+    if rules.may_throw(before, move) and rules.has_thrown(before, end, move) {
+      can_copy_levers(bare, count, end)
+    }
+  } by {
+    throws_without_trains(before, twin, move)
+    next = signal_box.with_levers_of(twin, end)
+    prove rules.has_thrown(twin, next, move)
+    prove rules.may_throw(twin, move)
+    prove is_legal_step(twin, :lever(move), next)
+    prove is_legal_path(bare, moves + [Move.lever(move)], next)
+    prove is_bare_twin(next, end)
+  }
+}
+
+proof fn copies_path(start: SignalBox, bare: SignalBox, passed: [SignalBox], end: SignalBox) {
+  require is_bare_twin(bare, start) and is_any_path(start, passed, end)
+  require passed.size <= Size.max_items()
+  claim can_copy_levers(bare, passed.size, end)
+
+  if passed.last() is some(before) {
+    copies_path(start, bare, passed[..passed.size - 1], before)
+    prove every moves: List<Move> {
+      every twin: SignalBox {
+        if moves.size < passed.size
+            and is_legal_path(bare, moves, twin)
+            and is_bare_twin(twin, before) {
+          can_copy_levers(bare, passed.size, end)
+        }
+      }
+    } by {
+      copies_move(bare, passed.size, moves, twin, before, end)
+    }
+  } else {
+    prove is_legal_path(bare, [], bare)
+  }
+}
+
+// A lever that can't be freed in an empty box can't be freed whatever is done with trains.
+proof fn trains_are_no_help(start: SignalBox, bare: SignalBox, goal: Setting) {
+  claim if is_bare_twin(bare, start) and has_no_way_to(bare, goal) { is_held_for_good(start, goal) }
+
+  if is_bare_twin(bare, start) and has_no_way_to(bare, goal) {
+    prove every passed: List<SignalBox> {
+      every end: SignalBox {
+        if is_any_path(start, passed, end) { not rules.may_throw(end, goal) }
+      }
+    } by {
+      copies_path(start, bare, passed, end)
+      prove every twin: SignalBox {
+        if is_bare_twin(twin, end) and rules.may_throw(end, goal) { rules.may_throw(twin, goal) }
+      } by {
+        throws_without_trains(end, twin, goal)
+      }
+    }
+  }
+}

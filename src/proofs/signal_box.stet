@@ -86,3 +86,10 @@ proof fn one_fewer_to_visit(all: [Text], before: Set<Text>, after: Set<Text>, ad
   require every section in before { after.has(section) }
   claim all.count(section => not after.has(section)) < all.count(section => not before.has(section))
 }
+
+// A box that has no trains may have the levers of any other on its frame.
+pub spec fn with_levers_of(bare: SignalBox, other: SignalBox) -> SignalBox {
+  require bare.trains.is_empty() and identical(bare.frame, other.frame)
+
+  SignalBox { ..bare, levers: other.levers }
+}
