@@ -313,11 +313,8 @@ proof fn copies_move(
   } by {
     throws_without_trains(before, twin, move)
     next = signal_box.with_levers_of(twin, end)
-    prove rules.has_thrown(twin, next, move)
-    prove rules.may_throw(twin, move)
     prove is_legal_step(twin, :lever(move), next)
     prove is_legal_path(bare, moves + [Move.lever(move)], next)
-    prove is_bare_twin(next, end)
   }
 }
 
