@@ -178,4 +178,4 @@ or a suggestion is put into words. So these are only tested:
 Most of that is compared with a plain model, which works out the answers to generated moves. Its
 frames have five levers, two trains, any layout of five sections, with or without routes, and locks
 with up to three conditions. test/large.sh runs a frame of 180 levers, and a line and a route of
-100,000 sections.
+100,000 sections, and removes about 10,000 trains.

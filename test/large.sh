@@ -39,6 +39,15 @@ echo "place mail at s0 heading down, run mail" | "$PROGRAM" line > out
 [ "$(wc -l < out)" -eq 100002 ]
 [ "$(tail -n 1 out)" = "mail has left." ]
 
+# Ten thousand trains are placed on it, and all but the last are removed.
+awk 'BEGIN {
+  for (i = 1; i <= 10000; i++) print "place t" i, "at s" i, "heading down"
+  for (i = 1; i < 10000; i++) print "remove t" i
+  print "show"
+}' | "$PROGRAM" line > out
+[ "$(tail -n 2 out)" = "Removed t9999.
+t10000 is at s10000, heading down." ]
+
 # The whole of that line is one route, with points at its far end.
 sed '$d' line > route
 cat >> route <<'END'
