@@ -169,8 +169,7 @@ or a suggestion is put into words. So these are only tested:
   After `holds`, lists of up to four levers are tried with every mix of positions. Each has to be
   a mistake or mean one line for each lever, as its positions call for.
 - That each move that's typed is tried once, in its turn.
-- That a frame with no `route` line gives the same answers as it did before there were routes, except
-  that the message for an unknown statement lists `route`.
+- That route locking changes no move's answer in a frame with no `route` line.
 - The rest of the wording, what `show` prints, and the exit codes.
 - That the search finds a way rather than giving up, which way it prefers, and how long it takes.
   On a large frame it can miss a way of just a few moves, so giving up doesn't mean that there's none.
