@@ -123,56 +123,70 @@ signals at other places or for the other heading are unaffected. At Ashcombe, wi
       To free it: advance passenger, advance passenger
 
 ## What's proved, and what's tested
-The claims are written in the terms of [src/rules.stet](src/rules.stet), which says what each move
-means without calling the code that makes it. These are proved for every frame, and however its
-levers and trains stand:
+The proofs cover what the box does with a move, for every frame, however its levers and trains stand.
+Except where it's said below, they don't cover reading your text or putting the answer into words.
+Nor do they rule out a crash, or running out of memory. [src/rules.stet](src/rules.stet) says what
+each move means for the proofs, without calling the code that makes the move.
+
+### Proved
+Of every move:
 - Practice starts on the frame that was read, with every lever normal and no trains.
-- A refused move changes nothing, and its answer begins with "Can't". A move that's made changes only
-  its own lever and that lever's signals, or its own train, that train's route and the route signals
-  that it passes. That goes for every command, including `run`. A line with a mistake changes nothing.
-- A lever moves exactly when it has somewhere to go and nothing holds it. If it's held, the refusal
-  has every lock that holds it, every train on its points and every held section with its points, and
-  no other. Their order is only tested.
+- A refused move changes nothing, and its answer begins with "Can't". A line with a mistake changes
+  nothing either.
+- A lever's move changes only that lever and its signals. A train's move, even a `run`, changes only
+  that train, its route and the route signals that it passes.
+
+Of levers:
+- A lever moves exactly when it exists, isn't already in that position, and nothing holds it.
+- The reason for a held lever lists every lock that holds it, every train on its points and every
+  held section with its points, and nothing else.
 - No order of moves leaves a `locks` or a `released by` broken, and a mutual lock refuses whichever
   of its levers is pulled second.
-- A train is placed exactly when its name is new and the section exists, is empty and isn't held. It
-  turns exactly when nothing is held for it.
-- A train is removed exactly when it's there and nothing is held for it. It's then gone, and every
-  lever, signal, route and other train is as it was. The order in which trains are listed is only
-  tested.
-- A train advances exactly when the signals allow it, the points, as they lie, lead outside or to a
-  section that no other train is in or has held, and any route that it would take is clear in the
-  same way. That's where it goes, and the rest of that route is then held for it.
-- A train that has taken a route can always advance to its end, by exactly those sections. No other
-  move shifts the train or changes what's held for it.
+- A list after `holds` is read with a position for every lever, or for none.
+
+Of trains:
+- No two trains are ever in one section, and points never move under a train.
+- A train is placed exactly when its name isn't in use and the section exists, is empty and isn't
+  held.
+- A train can be turned or removed exactly when it's there and no section is held for it. Removing it
+  leaves every lever, signal, route and other train as it was.
+- A train advances exactly when the signals allow it, and the way ahead and any route that it would
+  take are clear. Clear means no buffers to run into, no points set against it, and no section that
+  another train is in or has held. It goes where the points lead, as they lie.
+- A `run` is refused exactly when an `advance` would be. Each of its steps is an advance, and it
+  always ends: outside, where the train can go no further, or back at its start after one lap.
+- The reason that a train is refused or stops is true. If signals stop it, the reason names all of
+  them. Otherwise, on a blocked route, it names the first place that's blocked.
+- The track of any frame that's accepted joins up both ways. So a train that advances and is turned
+  at once can only go back the way it came, and only a signal, or the route from it, can stop it.
+
+Of routes:
+- When a train takes a route, the rest of that route is held for it.
+- It can then always advance to the route's end, by exactly those sections. No other move shifts the
+  train or changes what's held for it.
 - A signal with route locking never lets two trains by on one pull. A train only passes while one of
   the signals is off, it leaves them all at danger, and only pulling a signal's lever brings it off.
 - In a frame with no routes, no section is ever held and no train puts a signal back to danger.
-- A `run` is refused exactly when an `advance` would be. Each of its steps is an advance, and it
-  always ends: outside, where the train can go no further, or back at its start after one lap.
-- The reason that a train is refused or stops is true, and signals are named first. Those that are
-  named are all those for its section and heading, and are at danger. The points are set against it,
-  or the other train is in or has held a section that it needs, and any route is clear up to there.
-  If one section has both points and a train in the way, which is given is only tested.
-- No two trains are ever in one section, and points never move under a train.
-- The track of any frame that's accepted joins up both ways. So a train that advances and is turned
-  at once can only go back the way it came, and only a signal, or the route from it, can stop it.
+
+Of suggestions:
 - A suggestion is legal at every step, and frees the lever. Each is also played on a copy of the box
   before it's shown. Its steps only pull, replace, advance and turn, so none is a `remove`.
 - When the search says that no sequence can free a lever, no sequence of moves can, even one that
-  places or removes trains. The proof assumes Stet's model of Maps and Sets.
+  places or removes trains. This proof takes Stet's own maps and sets on trust.
 
-Of a list after `holds`, it's proved that the levers that are read all have a position, or none has.
-Otherwise the proofs begin once a frame or a move has been read, and end before a reason, a journey
-or a suggestion is put into words. So these are only tested:
+### Only tested
 - That a good frame or move is accepted and means what this page says, and that mistakes are reported.
   After `holds`, lists of up to four levers are tried with every mix of positions. Each has to be
   a mistake or mean one line for each lever, as its positions call for.
 - That each move that's typed is tried once, in its turn.
+- That what's printed matches the reason, the journey or the suggestion that was worked out. That
+  includes each lock that's quoted, and its line number.
+- What `show` prints, and the exit codes.
+- The order in which locks and trains are listed, and which reason is given if one section has both
+  points and a train in the way.
 - That route locking changes no move's answer in a frame with no `route` line.
-- The rest of the wording, what `show` prints, and the exit codes.
 - That the search finds a way rather than giving up, which way it prefers, and how long it takes.
-  On a large frame it can miss a way of just a few moves, so giving up doesn't mean that there's none.
+  Giving up doesn't mean that there's no way: with 40 levers, it can miss one of just three moves.
 
 Most of that is compared with a plain model, which works out the answers to generated moves. Its
 frames have five levers, two trains, any layout of five sections, with or without routes, and locks
