@@ -45,3 +45,50 @@ README.md or NOTES.md already allows for the first three and the fifth.
 6. **Nor is its memory bounded.** With `1 locks 2`, `1 released by 2` and a train in each section of a
    plain line, `pull 1` took 180 MB with 100 trains and 2.9 GB with 1,000. With 3,000, and with the
    10,000 that test/large.sh places, it was stopped at about 6 GB.
+
+## 2027-01-09, a second look, at 48f53f8
+No bug was found. The six points above are still for the owner, since the code hasn't changed.
+
+### What was tried
+- Earlier versions: 6,000 sessions against the build before `remove`, and the 3,000 of them with no
+  routes against the build before routes too. All 30,788 suggestions stayed the same. The only
+  difference was "No sequence of moves can free it" becoming "A brief search found no way" (see 2).
+- The frame's grammar: 100,000 frames, each with a word or a line added, dropped, changed or moved,
+  against a reader written for this review. The two accepted the same 18,690.
+- Every Unicode character but spaces, tabs, commas, `#` and line breaks, in a train's name and in a
+  label. Each name was either a mistake, or came back unchanged in a suggestion.
+- Crowded boxes: Ashcombe with up to 8 trains, and rows of up to 15 Ashcombes (180 levers) with up to
+  50. All 34,480 held levers got a suggestion, and the slowest took 0.3 s. In about 12,000 other
+  suggestions, no single move could be left out.
+- Chains and choices of 179 releases, 20,000 route signals, 200,000 mistakes, 6 million moves on one
+  line, and line numbers after 2 million bare CRs.
+- UTF-16, folders and pipes as files, swapped arguments, closed or full streams, and Ctrl-C, Ctrl-D,
+  an arrow key and pasted lines at the prompt.
+
+### For the owner to decide
+NOTES.md already allows for the first two.
+
+1. **A suggestion can clear a signal that the train doesn't need**, which may teach a bad habit.
+
+       lever 1
+       lever 2
+       track outside to a to b to c to buffers
+       signal 2 stops down trains at b
+       train at b holds 1
+       train at c holds 1
+
+   `place goods at b heading down, pull 1` suggests `pull 2, advance goods, turn goods, advance goods,
+   advance goods`. It's legal, but `turn goods, advance goods` is enough. With no section c, and the
+   buffers at b, it suggests `pull 2, turn goods, advance goods`, and the train never passes signal 2.
+2. **Since `remove` was added, some hopeless levers are no longer called hopeless.** Take levers 1 to
+   13, `1 locks 2`, `1 released by 2`, `track buffers to a to buffers` and `train at a holds 11, 12
+   and 13`. `place goods at a heading up, pull 1` used to say "No sequence of moves can free it", which
+   is still true. Now it says that a brief search found no way.
+3. **A lock that's written with the word `lever` can be taken for a label.** A frame of just `lever 2
+   Points` and `lever 1 locks 2` is accepted with no lock, so `pull 1, pull 2` makes both moves. The
+   only sign is "Pulled 1 (locks 2)." If lever 1 has a line of its own as well, it's a mistake.
+4. **A mistake in a `points` line can get a good line blamed too.** With `lever 1`, `track outside to
+   a to b to outside`, `track a to c to buffers` and `points 1 a to b or c please`, line 3 is reported
+   first: "the down end of a already leads somewhere else". Mending line 4 clears both.
+5. **README.md doesn't list exit code 101.** That's what comes, with a message, if the answers can't be
+   written, as with `> /dev/full`.
