@@ -1,13 +1,7 @@
 # Notes
 
 ## Open questions
-- Should `remove` take off a train that's partway along a route? Its ticket says "from wherever it
-  stands", but doesn't mention routes, and rule 10 says that such a train can always go on, whatever
-  other moves are made. So for now it's refused, as `turn` is: `Can't remove goods: it's routed to
-  loop.` To allow it, rule 10 needs an exception, and the held sections would have to come free.
-- What should be said of a lever that only `remove` can free? It used to be "No sequence of moves can
-  free it", which would now break rule 7, and `remove` can't be suggested. So for now it's "A brief
-  search found no way to free it."
+None.
 
 ## Rules that must always hold
 1. A refused move changes nothing.
@@ -46,6 +40,8 @@
   a section that's held for one. Along a route, that goes for each section in its turn.
 - A train fills one section, and may be placed in any empty one that isn't held, whatever the signals
   show. Placing a train gives it no route.
+- A routed train can't be removed, since rule 10 has it go on: `Can't remove goods: it's routed to
+  loop.`
 - A train that's placed under the name of one that was removed is a new one, and is listed last.
 - A signal without route locking stays off after a train has passed it, until its lever is replaced.
 - A `route` line also covers signals for its section and heading that are written below it.
@@ -56,6 +52,7 @@
 - Only a lever's refusal comes with a suggestion. It's short, but not always the shortest: it prefers
   moves that bear on what's in the way, and sending a train on to turning it back.
 - A suggestion may advance and turn trains, since that's how real working frees a lever that they hold.
+- A lever that only `remove` can free gets "A brief search found no way to free it."
 - The search gives up after about 90,000 trial moves, which is about a second on a frame of 180 levers.
   So on a large frame it may miss a way of just a few moves, and it then has to say that it gave up.
   Each try at passing a signal looks along its route, so a blocked route of 10,000 sections makes it
