@@ -783,3 +783,23 @@ test "help lists remove after turn" with scenarios {
     """
   check_session(yard, "help", answers, exit_code: 0)
 }
+
+test "no move is made if a label reads like a lock" with scenarios {
+  (frame, moves) = each(
+    ("lever 2 Points\nlever 1 locks 2\n", "pull 1, pull 2\n"),
+    ("lever 1 Point lock\nlever 2 Down home, Released By lever 1\n", "pull 2\n"),
+  )
+  with_tool(() => {
+    expect run_frame(frame, moves) == CommandResult {
+      exit_code: 2,
+      stderr: "box.frame, line 2: this label reads like a lock: "
+        + "give the lock a line of its own, such as \"1 locks 2\"\n",
+    }
+  })
+}
+
+test "a label may have a lock's word or a number, and a comment may have both" with scenarios {
+  frame = "lever 1 No 2 point locks  # holds 2\nlever 2 Point lock 3\n"
+  answers = "Pulled 1 (No 2 point locks).\nPulled 2 (Point lock 3)."
+  check_session(frame, "pull 1, pull 2", answers, exit_code: 0)
+}
