@@ -267,3 +267,41 @@ test "a misspelled section shows up as loose ends" {
 
   expect false
 }
+
+const like_a_lock: Text =
+  "this label reads like a lock: give the lock a line of its own, such as \"1 locks 2\""
+
+test "no lock is taken for a label, and its lever can still be named below" {
+  lock = each(
+    "5 locks 2",
+    "5 LOCKS 2,3",
+    "5 locks\t2 when 3 reversed",
+    "5 released by 2 or 3",
+    "5 Released,  By 2",
+    "5 holds 2 normal and 3 reversed",
+  )
+  expect not rules_of("lever 5\n{lock}").is_empty()
+  expect parse("{four_levers}lever {lock}\n1 locks 5") fails BadFrame {
+    mistakes: [LineMistake { line: 5, message: like_a_lock }],
+  }
+}
+
+test "a label is a mistake just if a lock's words have a number somewhere after them" {
+  label = List.filled_by(
+    each(0..=4),
+    _ => each("locks", "Holds", "released", "BY", "unlocks", "0", "99999999999999999999", "2a"),
+  )
+  reads_like_lock = List.filled_by(label.size, i => i).any(at => {
+    before = " {label[..at].join(" ")} ".lower_ascii()
+    label[at] is "0" | "99999999999999999999"
+      and [" locks ", " holds ", " released by "].any(verb => before.contains(verb))
+  })
+
+  text = label.join(each(" ", ","))
+  line = "lever 5 {text} # holds 1"
+  if reads_like_lock {
+    expect mistake_in(line) == like_a_lock
+  } else {
+    expect parse(line).labels[5] == text
+  }
+}
