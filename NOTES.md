@@ -28,6 +28,7 @@ None.
   A tab counts as a space, even in a label.
 - A frame with mistakes runs no moves, and the first mistake on each of its lines is reported. Ends
   that lead nowhere are reported once there are no other mistakes.
+- A lever whose label reads like a lock still counts as introduced for the lines below.
 - The message for an unknown statement lists every kind, including `route`, in every frame.
 - A lock can't name the same lever twice, even in its conditions.
 - A lever in a condition is refused if moving it would leave a lock broken. With `1 locks 2 when 3

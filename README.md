@@ -56,6 +56,12 @@ among moves.
     1 released by 3
     train at yard holds 1 normal when 2 reversed
 
+The rest of a `lever` line is its label. So that a lock isn't lost, as in `lever 1 locks 2`, a label is
+a mistake if it has the words `locks`, `holds` or `released by`, in capitals or not, with a number
+anywhere after them. A number is a word of digits, and only spaces, tabs and commas separate words.
+Any other label is just a label, so `lever 1 lock 2`, `lever 1 locks two` and `lever 1 (locks 2)` are
+accepted, and lock nothing.
+
 ### Track
 Track is made of sections with one-word names, and is always written in the down direction. Both ends
 of every section have to lead somewhere, if only to `buffers` or `outside`.

@@ -70,7 +70,30 @@ fn read_statement(edit frame: Frame, edit disputed: List<Join>, edit words: Word
 fn read_lever(edit frame: Frame, edit words: Words) {
   lever = words.lever()
   if frame.labels.has(lever) { fail Mistake { message: "there's already a lever {lever}" } }
+
+  // The lever is introduced even if its label is a mistake, so that the lines below aren't blamed.
   frame.labels[lever] = words.remainder()
+  if reads_like_lock(words) {
+    advice = "give the lock a line of its own, such as \"1 locks 2\""
+    fail Mistake { message: "this label reads like a lock: {advice}" }
+  }
+}
+
+// Says whether "locks", "holds" or "released by" has a number anywhere after it.
+fn reads_like_lock(take label: Words) -> Bool {
+  var has_verb = false
+  while not label.is_empty() {
+    if has_verb and label.is_at_digits() { return true }
+    if label.eat("released") {
+      if label.eat("by") { has_verb = true }
+    } else if label.eat("locks") or label.eat("holds") {
+      has_verb = true
+    } else {
+      label.skip()
+    }
+  }
+
+  false
 }
 
 fn read_known_lever(frame: Frame, edit words: Words) -> Lever {

@@ -29,7 +29,7 @@ pub fn Words.is_empty(self) -> Bool { @rest.is_empty() }
 // Returns the next word, which is empty at the end of the line.
 fn Words.peek(self) -> Str { @rest[..(@rest.find_in(separators) else @rest.size)] }
 
-fn Words.skip(edit self) { @rest = @rest[@peek().size..].trim_chars(separators) }
+pub fn Words.skip(edit self) { @rest = @rest[@peek().size..].trim_chars(separators) }
 
 pub fn Words.is_at(self, keyword: Str) -> Bool { @peek().equals_no_case_ascii(keyword) }
 
@@ -54,6 +54,9 @@ pub fn Words.end(self) {
 }
 
 pub fn Words.is_at_number(self) -> Bool { @rest.get(0) is some('0'..='9') }
+
+// Says whether the whole of the next word is digits, however many.
+pub fn Words.is_at_digits(self) -> Bool { @is_at_number() and @peek().bytes.all(c => c.is_digit()) }
 
 pub fn Words.lever(edit self) -> Lever {
   number = @peek().parse_digits(10) else fail @unexpected("a lever's number")
