@@ -803,3 +803,24 @@ test "a label may have a lock's word or a number, and a comment may have both" w
   answers = "Pulled 1 (No 2 point locks).\nPulled 2 (Point lock 3)."
   check_session(frame, "pull 1, pull 2", answers, exit_code: 0)
 }
+
+test "a suggestion doesn't clear a signal for nothing" with scenarios {
+  frame = """
+    lever 1
+    lever 2
+    track outside to a to b to c to buffers
+    signal 2 stops down trains at b
+    train at b holds 1
+    train at c holds 1
+    """
+  check_session(
+    frame,
+    "place goods at b heading down\npull 1",
+    """
+      goods is at b, heading down.
+      Can't pull 1:
+        "train at b holds 1" (line 5): goods is at b.
+        To free it: turn goods, advance goods
+      """,
+  )
+}
