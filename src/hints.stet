@@ -55,6 +55,11 @@ spec fn is_way_to(start: SignalBox, moves: [Move], goal: Setting) -> Bool {
   }
 }
 
+// With any one of the moves left out, the rest aren't legal or don't free the lever.
+spec fn needs_every_move(start: SignalBox, moves: [Move], goal: Setting) -> Bool {
+  every at in 0..moves.size { not is_way_to(start, moves[..at] + moves[at + 1..], goal) }
+}
+
 spec fn has_no_way_to(start: SignalBox, goal: Setting) -> Bool {
   every moves: List<Move> { not is_way_to(start, moves, goal) }
 }
@@ -79,6 +84,9 @@ pub fn find(box: SignalBox, goal: Setting, max_tries: Int = brief) -> Hint {
 
   // A suggestion is legal at every step, and frees the lever.
   claim if result is :moves(moves) { is_way_to(box, moves, goal) }
+
+  // No suggestion of up to 100 moves has a needless one.
+  claim if result is :moves(moves) and moves.size <= 100 { needs_every_move(box, moves, goal) }
 
   // A trainee is never told to give up on a lever that could be freed.
   claim if result is :impossible { is_held_for_good(box, goal) }

@@ -384,15 +384,22 @@ fn check_refusal(model: Model, world: World, lever: Number, answer: [Text]) {
     return
   }
 
-  var state = model
-  for move in moves.split_text(", ") {
-    action =
-      suggestible().first_where(action => state.typed(action) == move) else panic("no such move")
-    state = state.if_allowed(world, action) else panic("the suggestion has an illegal step")
+  typed = moves.split_text(", ").map(move => "{move}") + [model.typed(:throw_over(lever))]
+  expect model.allows(world, typed)
+  for left_out in 0..typed.size - 1 {
+    expect not model.allows(world, typed[..left_out] + typed[left_out + 1..])
+  }
+}
+
+// Says whether each move is one that may be suggested, and can be made in its turn.
+fn Model.allows(self, world: World, moves: [Text]) -> Bool {
+  var state = self
+  for move in moves {
+    action = suggestible().first_where(action => state.typed(action) == move) else return false
+    state = state.if_allowed(world, action) else return false
   }
 
-  expect state.is_reversed[lever] == model.is_reversed[lever]
-  expect state.if_allowed(world, :throw_over(lever)) is not none
+  true
 }
 
 // Returns none if the model refuses the action.
@@ -514,6 +521,24 @@ test "the program agrees with the model over long plays on any layout" {
 test "the program agrees with the model over long plays with routes" {
   var rng = random.new(each(0..300))
   check_play_with_routes(edit rng)
+}
+
+// A train that holds a lever in several sections has far to go, and may set off the wrong way.
+test "the program agrees with the model where track circuits hold a lever" {
+  var rng = random.new(each(0..1000))
+  layout = model_track.random_layout_with_routes(edit rng)
+  circuits = Place.all.filter(_ => rng.chance(0.7)).map(place => Line {
+    kind: :train_holds,
+    first: 2,
+    shuffle: 0,
+    place,
+    only_if_reversed: none,
+    conditions: [],
+  })
+
+  placing = Name.all.map(name => Action.place(name, random_place(edit rng), rng.chance(0.5)))
+  lines = circuits + random_lines(rng.below(3), edit rng)
+  check_play(layout, lines, placing.first_items(1 + rng.below(2)) + [Action.throw_over(1)])
 }
 
 test "the long plays meet the rarer cases" {
