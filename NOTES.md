@@ -20,6 +20,8 @@ None.
 12. Route locking does nothing in a frame with no `route` line.
 13. Removing a train moves no lever and no other train, and changes no signal.
 14. No suggestion ever has `remove` in it.
+15. No suggestion of up to 100 moves has a needless one. A move is needless if, with it alone left out,
+    the rest are still legal and free the lever.
 
 ## Other rules
 - Keywords may be in capitals, but the names of trains and sections have to match exactly.
@@ -51,7 +53,8 @@ None.
 - `run` only counts as refused if the train can't move at all. On a circle it stops after one lap,
   even if that's partway along a route.
 - Only a lever's refusal comes with a suggestion. It's short, but not always the shortest: it prefers
-  moves that bear on what's in the way, and sending a train on to turning it back.
+  moves that bear on what's in the way, and sending a train on to turning it back. Needless moves
+  are then left out, the last first, unless the way that was found has more than 100 moves.
 - A suggestion may advance and turn trains, since that's how real working frees a lever that they hold.
 - A lever that only `remove` can free gets "A brief search found no way to free it."
 - The search gives up after about 90,000 trial moves, which is about a second on a frame of 180 levers.

@@ -35,7 +35,8 @@ buffers. Points can't be moved while a train stands on them. A frame with [route
 more.
 
 A suggestion teaches real working, so it never uses `remove`. If that's the only way to free a lever,
-the search just says that it found none.
+the search just says that it found none. A suggestion of up to 100 moves has no needless one, though
+there may be a shorter way.
 
 ## Describing a frame
 [examples/ashcombe.frame](examples/ashcombe.frame) is a whole box. Write one statement on each line,
@@ -177,6 +178,8 @@ Of routes:
 Of suggestions:
 - A suggestion is legal at every step, and frees the lever. Each is also played on a copy of the box
   before it's shown. Its steps only pull, replace, advance and turn, so none is a `remove`.
+- No suggestion of up to 100 moves has a needless one: with any one move left out, the rest aren't
+  legal or don't free the lever.
 - When the search says that no sequence can free a lever, no sequence of moves can, even one that
   places or removes trains. This proof takes Stet's own maps and sets on trust.
 

@@ -26,6 +26,9 @@ type Strategy =
 // How many moves each strategy tries before it gives up.
 const brief = 30_000
 
+// Trimming plays a suggestion again for each of its moves, so a longer one is left as it was found.
+const longest_to_trim = 100
+
 // The rules allow the move, and it takes the box from one state to the other.
 spec fn is_legal_step(before: SignalBox, move: Move, after: SignalBox) -> Bool {
   opaque
@@ -95,7 +98,7 @@ pub fn find(box: SignalBox, goal: Setting, max_tries: Int = brief) -> Hint {
     match search(box, goal, strategy, max_tries) {
       :found(moves) => {
         if not frees(box, moves, goal) { panic("a search only makes moves that the box allows") }
-        return :moves(moves)
+        return :moves(if moves.size <= longest_to_trim { trimmed(box, moves, goal) } else { moves })
       }
       :out_of_moves if strategy is :exhaustive => {
         proof trains_are_no_help(box, box, goal)
@@ -118,17 +121,47 @@ fn is_stuck_without_trains(box: SignalBox, goal: Setting, max_tries: Int) -> Boo
     and search(bare, goal, :exhaustive, max_tries) is :out_of_moves
 }
 
+// Leaves out needless moves, one at a time. Losing one can make another needless, so it goes round
+// until none is lost. It works backward, since a move is mostly there for the sake of later ones.
+fn trimmed(box: SignalBox, take moves: List<Move>, goal: Setting) -> List<Move> {
+  claim if is_way_to(box, old moves, goal) { is_way_to(box, result, goal) }
+  claim needs_every_move(box, result, goal)
+
+  loop {
+    invariant if is_way_to(box, old moves, goal) { is_way_to(box, moves, goal) }
+
+    size = moves.size
+    for at in reverse 0..size {
+      invariant at <= moves.size <= size
+      invariant if is_way_to(box, old moves, goal) { is_way_to(box, moves, goal) }
+      invariant if moves.size == size {
+        every tried in at..size {
+          not is_way_to(box, moves[..tried] + moves[tried + 1..], goal)
+        }
+      }
+
+      rest = moves[..at] + moves[at + 1..]
+      if frees(box, rest, goal) { moves = rest }
+    }
+
+    if moves.size == size { return moves }
+  }
+}
+
 // Says whether the box would allow each of the moves in turn, and then the goal.
 fn frees(box: SignalBox, moves: [Move], goal: Setting) -> Bool {
-  claim if result { is_way_to(box, moves, goal) }
+  claim result == is_way_to(box, moves, goal)
 
   var trial = copy box
   for index, move in moves {
     invariant is_legal_path(box, moves[..index], trial)
 
+    proof goes_on_only_if_allowed(box, moves, index, trial)
     make(edit trial, move) catch _ { return false }
   }
 
+  proof paths_agree(box, moves, trial)
+  proof alike_states(trial, goal)
   trial.lever_refusal(goal) is none
 }
 

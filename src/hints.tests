@@ -199,3 +199,18 @@ test "a lever is still impossible if it would be with the trains gone" {
   expect search(box, pull(1), :exhaustive, 20) == :out_of_moves
   expect find(box, pull(1), max_tries: 20) == :not_found
 }
+
+test "a suggestion of 100 moves is trimmed, though it loses only a few each time round" {
+  // The search clears the signal and runs 48 sections to the buffers, before it turns back.
+  sections = List.filled_by(49, i => "s{i}")
+  circuits = sections.map(section => "train at {section} holds 1\n").join("")
+  var box = box_of(3, """
+    track outside to a to {sections.join(" to ")} to buffers
+    signal 2 stops down trains at s0
+    2 released by 3
+    {circuits}
+    """)
+  box.place("goods", Train { section: "s0", heading: :down })
+  expect search(box, pull(1), :direct, brief) is :found(moves) and moves.size == 100
+  expect find(box, pull(1)) == :moves([:turn("goods"), :advance("goods")])
+}

@@ -1,5 +1,6 @@
 // Why the exhaustive search is right when it runs out of moves: it has then seen every state that
-// can be reached, and the lever is held in each.
+// can be reached, and the lever is held in each. And why playing moves once settles whether they
+// free the lever.
 part of hints
 
 // The boxes differ at most in the order of their levers, trains and spent signals, and in what
@@ -148,6 +149,56 @@ proof fn alike_states(box: SignalBox, goal: Setting) {
     }
   } by {
     alike_keys(key, box, twin)
+  }
+}
+
+// The same moves from the same start can only end in states that are alike.
+proof fn paths_agree(start: SignalBox, moves: [Move], end: SignalBox) {
+  require is_legal_path(start, moves, end)
+  claim every other: SignalBox {
+    if is_legal_path(start, moves, other) { is_alike(end, other) }
+  }
+
+  if moves.last() is some(last) {
+    earlier = moves[..moves.size - 1]
+    prove every before: SignalBox {
+      every other_before: SignalBox {
+        every other: SignalBox {
+          if is_legal_path(start, earlier, before)
+              and is_legal_step(before, last, end)
+              and is_legal_path(start, earlier, other_before)
+              and is_legal_step(other_before, last, other) {
+            is_alike(end, other)
+          }
+        }
+      }
+    } by {
+      paths_agree(start, earlier, before)
+      alike_steps(before, other_before, last, end, other)
+    }
+  }
+}
+
+// Moves aren't legal if one of them is refused where those before it lead.
+proof fn goes_on_only_if_allowed(start: SignalBox, moves: [Move], at: Int, reached: SignalBox) {
+  require 0 <= at < moves.size and is_legal_path(start, moves[..at], reached)
+  claim every end: SignalBox {
+    if is_legal_path(start, moves, end) { is_allowed(reached, moves[at]) }
+  }
+
+  if at < moves.size - 1 {
+    goes_on_only_if_allowed(start, moves[..moves.size - 1], at, reached)
+  } else {
+    paths_agree(start, moves[..at], reached)
+    prove every before: SignalBox {
+      every end: SignalBox {
+        if is_alike(reached, before) and is_legal_step(before, moves[at], end) {
+          is_allowed(reached, moves[at])
+        }
+      }
+    } by {
+      alike_allows(reached, before, moves[at], end)
+    }
   }
 }
 
