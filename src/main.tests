@@ -824,3 +824,47 @@ test "a suggestion doesn't clear a signal for nothing" with scenarios {
       """,
   )
 }
+
+fn levers_to(last: Int) -> Text { List.filled_by(last, i => "lever {i + 1}\n").join("") }
+
+test "spare levers don't hide a way to free a lever" with scenarios {
+  size = each(2, 40, 180)
+  frame = levers_to(size) + """
+    track outside to approach to platform to siding to buffers
+    signal 2 stops up trains at siding
+    2 released by 1
+    train at approach holds 1
+    train at platform holds 1
+    train at siding holds 1
+    """
+  (pulling, pulled) = if size == 180 { ("pull 77\n", "Pulled 77.\n") } else { ("", "") }
+  check_session(
+    frame,
+    "{pulling}place goods at platform heading down\npull 1",
+    """
+      {pulled}goods is at platform, heading down.
+      Can't pull 1:
+        "train at platform holds 1" (line {size + 5}): goods is at platform.
+        To free it: turn goods, advance goods, advance goods
+      """,
+  )
+}
+
+test "spare levers don't hide that nothing can free a lever" with scenarios {
+  frame = levers_to(40) + """
+    1 locks 2
+    1 released by 2
+    track buffers to a to buffers
+    train at a holds 11, 12 and 13
+    """
+  check_session(
+    frame,
+    "place goods at a heading up\npull 1",
+    """
+      goods is at a, heading up.
+      Can't pull 1:
+        "1 released by 2" (line 42): 2 is normal.
+        No sequence of moves can free it.
+      """,
+  )
+}
