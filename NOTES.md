@@ -22,6 +22,8 @@ None.
 14. No suggestion ever has `remove` in it.
 15. No suggestion of up to 100 moves has a needless one. A move is needless if, with it alone left out,
     the rest are still legal and free the lever.
+16. Spare levers change no answer, except to `show` and their own moves. A spare is a lever that no
+    lock, condition, points or signal names.
 
 ## Other rules
 - Keywords may be in capitals, but the names of trains and sections have to match exactly.
@@ -57,9 +59,9 @@ None.
   are then left out, the last first, unless the way that was found has more than 100 moves.
 - A suggestion may advance and turn trains, since that's how real working frees a lever that they hold.
 - A lever that only `remove` can free gets "A brief search found no way to free it."
-- The search gives up after about 90,000 trial moves, which is about a second on a frame of 180 levers.
-  So on a large frame it may miss a way of just a few moves, and it then has to say that it gave up.
-  Each try at passing a signal looks along its route, so a blocked route of 10,000 sections makes it
+- The search gives up after about 90,000 trial moves, which is about a second on a frame of 180 working
+  levers. So among that many it may miss a way of just a few moves, and it then has to say that it gave
+  up. Each try at passing a signal looks along its route, so a blocked route of 10,000 sections makes it
   take about four seconds, and one of 100,000 takes over a minute.
-  It only says that nothing can free a lever if it has tried every state that can be reached, and
-  every way that the levers could be worked with the trains gone.
+  It only says that nothing can free a lever if, spares aside, it has tried every state that can be
+  reached, and every way that the levers could be worked with the trains gone.

@@ -36,7 +36,8 @@ more.
 
 A suggestion teaches real working, so it never uses `remove`. If that's the only way to free a lever,
 the search just says that it found none. A suggestion of up to 100 moves has no needless one, though
-there may be a shorter way.
+there may be a shorter way. Spare levers, which no lock, condition, points or signal names, make no
+difference to the search.
 
 ## Describing a frame
 [examples/ashcombe.frame](examples/ashcombe.frame) is a whole box. Write one statement on each line,
@@ -176,12 +177,16 @@ Of routes:
 - In a frame with no routes, no section is ever held and no train puts a signal back to danger.
 
 Of suggestions:
-- A suggestion is legal at every step, and frees the lever. Each is also played on a copy of the box
-  before it's shown. Its steps only pull, replace, advance and turn, so none is a `remove`.
+- A suggestion is legal at every step, and frees the lever. The search is proved to find only such
+  ways, but it works with every spare lever normal. That they're still good as the spares really stand
+  is checked on every call, by playing them on a copy of the box.
+- A suggestion's steps only pull, replace, advance and turn, so none is a `remove`.
 - No suggestion of up to 100 moves has a needless one: with any one move left out, the rest aren't
   legal or don't free the lever.
 - When the search says that no sequence can free a lever, no sequence of moves can, even one that
-  places or removes trains. This proof takes Stet's own maps and sets on trust.
+  places or removes trains, or moves spare levers.
+
+The proofs about suggestions take Stet's own maps and sets on trust.
 
 ### Only tested
 - That a good frame or move is accepted and means what this page says, and that mistakes are reported.
@@ -194,10 +199,13 @@ Of suggestions:
 - The order in which locks and trains are listed, and which reason is given if one section has both
   points and a train in the way.
 - That route locking changes no move's answer in a frame with no `route` line.
+- That spare levers change no answer, except to `show` and their own moves. Generated frames are played
+  with and without up to 200 of them.
 - That the search finds a way rather than giving up, which way it prefers, and how long it takes.
-  Giving up doesn't mean that there's no way: with 40 levers, it can miss one of just three moves.
+  Giving up doesn't mean that there's no way: with 40 working levers, it can miss one of just three
+  moves.
 
 Most of that is compared with a plain model, which works out the answers to generated moves. Its
 frames have five levers, two trains, any layout of five sections, with or without routes, and locks
-with up to three conditions. test/large.sh runs a frame of 180 levers, and a line and a route of
-100,000 sections, and removes about 10,000 trains.
+with up to three conditions. test/large.sh runs a frame of 180 working levers, one with 100,000
+spares, and a line and a route of 100,000 sections, and removes about 10,000 trains.

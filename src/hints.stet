@@ -1,7 +1,8 @@
 // Searches briefly for moves that would free a lever.
 part proofs/hints
 
-import ./locks { Lever, Setting }
+import ./frame { Frame, is_working }
+import ./locks { Lever, Levers, Setting, has_hold_of, is_broken, names }
 import ./rules
 import ./signal_box { LeverRefusal, SignalBox, TrainRefusal, routes_agree }
 import ./track { Signal }
@@ -17,7 +18,8 @@ pub type Hint = moves(List<Move>) | impossible | not_found
 type Strategy =
   // Only makes moves that bear on what's in the way, and finds the shortest sequence of those.
   | direct
-  // Makes every move, so it also finds a detour, or that there's no way. It can't see far.
+  // Makes every move but a spare lever's, so it also finds a detour, or that there's no way. It
+  // can't see far.
   | exhaustive
   // Like `direct`, but presses on wherever the least is left in the way, so it finds long
   // sequences.
@@ -63,8 +65,15 @@ spec fn needs_every_move(start: SignalBox, moves: [Move], goal: Setting) -> Bool
   every at in 0..moves.size { not is_way_to(start, moves[..at] + moves[at + 1..], goal) }
 }
 
+spec fn moves_no_spare(frame: Frame, move: Move) -> Bool {
+  if move is :lever(setting) { is_working(frame, setting.lever) } else { true }
+}
+
+// There's no way that leaves the spare levers alone.
 spec fn has_no_way_to(start: SignalBox, goal: Setting) -> Bool {
-  every moves: List<Move> { not is_way_to(start, moves, goal) }
+  every moves: List<Move> {
+    if moves.all(move => moves_no_spare(start.frame, move)) { not is_way_to(start, moves, goal) }
+  }
 }
 
 // Moves of any kind, even placing and removing, take the box through these states to the end.
@@ -81,9 +90,9 @@ spec fn is_held_for_good(start: SignalBox, goal: Setting) -> Bool {
   }
 }
 
-// `goal` is a move that the box has refused.
+// `goal` is a move that the box has refused, of a lever that isn't a spare.
 pub fn find(box: SignalBox, goal: Setting, max_tries: Int = brief) -> Hint {
-  proved require not rules.may_throw(box, goal)
+  proved require not rules.may_throw(box, goal) and is_working(box.frame, goal.lever)
 
   // A suggestion is legal at every step, and frees the lever.
   claim if result is :moves(moves) { is_way_to(box, moves, goal) }
@@ -94,16 +103,21 @@ pub fn find(box: SignalBox, goal: Setting, max_tries: Int = brief) -> Hint {
   // A trainee is never told to give up on a lever that could be freed.
   claim if result is :impossible { is_held_for_good(box, goal) }
 
+  // A search never moves a spare, but each state that it keeps would list those that are reversed.
+  start = box.with_spares_normal()
   for strategy in Strategy.all {
-    match search(box, goal, strategy, max_tries) {
+    match search(start, goal, strategy, max_tries) {
       :found(moves) => {
         if not frees(box, moves, goal) { panic("a search only makes moves that the box allows") }
         return :moves(if moves.size <= longest_to_trim { trimmed(box, moves, goal) } else { moves })
       }
       :out_of_moves if strategy is :exhaustive => {
-        proof trains_are_no_help(box, box, goal)
+        // A trainee can remove trains, though a search can't, so that has to be no help either.
+        bare = start.without_trains()
+        proof trains_are_no_help(box, start, goal)
+        proof trains_are_no_help(box, bare, goal)
         is_bare = box.trains.is_empty() and box.spent.is_empty()
-        is_hopeless = is_bare or is_stuck_without_trains(box, goal, max_tries)
+        is_hopeless = is_bare or search(bare, goal, :exhaustive, max_tries) is :out_of_moves
         return if is_hopeless { :impossible } else { :not_found }
       }
       :out_of_moves | :out_of_tries => {}
@@ -111,14 +125,6 @@ pub fn find(box: SignalBox, goal: Setting, max_tries: Int = brief) -> Hint {
   }
 
   :not_found
-}
-
-// A trainee can remove trains, though a search can't. Says whether that's sure to be no help.
-fn is_stuck_without_trains(box: SignalBox, goal: Setting, max_tries: Int) -> Bool {
-  bare = box.without_trains()
-  proof trains_are_no_help(box, bare, goal)
-  bare.lever_refusal(goal) is not none
-    and search(bare, goal, :exhaustive, max_tries) is :out_of_moves
 }
 
 // Leaves out needless moves, one at a time. Losing one can make another needless, so it goes round
@@ -185,11 +191,11 @@ data Node { box: SignalBox, path: List<Move>, rank: (Int, Int) }
 fn comes_first(a: Node, b: Node) -> Bool { a.rank < b.rank }
 
 fn search(start: SignalBox, goal: Setting, strategy: Strategy, max_tries: Int) -> Outcome {
-  proved require not rules.may_throw(start, goal)
   claim if result is :found(moves) { is_way_to(start, moves, goal) }
   claim if result is :out_of_moves and strategy is :exhaustive { has_no_way_to(start, goal) }
 
   proof maps_go_by_entries()
+  if start.lever_refusal(goal) is none { return :found([]) }
   var waiting = Heap<Node>(), seen = Set.of([state_key(start)]), tries = 0
   waiting.push(Node { box: start, path: [], rank: (0, 0) }, comes_first)
   proof alike_states(start, goal)
@@ -251,7 +257,7 @@ fn take_step(from: SignalBox, goal: Setting, strategy: Strategy) -> Step {
   while tries < wanted.size {
     invariant if strategy is :exhaustive {
       every move: Move {
-        if is_allowed(from, move) { wanted.has(move) }
+        if is_allowed(from, move) and moves_no_spare(from.frame, move) { wanted.has(move) }
       }
     }
 
@@ -341,10 +347,10 @@ fn throw_over(box: SignalBox, lever: Lever) -> Move {
 
 fn every_move(box: SignalBox) -> List<Move> {
   claim every move: Move {
-    if is_allowed(box, move) { result.has(move) }
+    if is_allowed(box, move) and moves_no_spare(box.frame, move) { result.has(move) }
   }
 
-  box.frame.labels.map((lever, _) => throw_over(box, lever))
+  box.working.map(lever => throw_over(box, lever))
     + box.trains.map((name, _) => Move.advance(name))
     + box.trains.map((name, _) => Move.turn(name))
 }

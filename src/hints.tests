@@ -9,6 +9,12 @@ fn box_of(size: Int, lines: Str) -> SignalBox {
   SignalBox(frame_file.parse(List.filled_by(size, i => "lever {i + 1}\n").join("") + lines))
 }
 
+// The same, with none of the levers a spare: each also works a signal on a line that no train uses.
+fn busy_box_of(size: Int, lines: Str) -> SignalBox {
+  signals = List.filled_by(size, i => "signal {i + 1} stops up trains at far\n").join("")
+  box_of(size, "{lines}\ntrack outside to far to outside\n{signals}")
+}
+
 test "a bolt is drawn to move the points, and then put in again" {
   var box = box_of(3, "1 released by 2 and 3\n3 holds 2")
   box.move_lever(pull(3))
@@ -32,7 +38,7 @@ test "a train at the buffers is turned to get it off the points" {
 }
 
 test "a lever is only called impossible when the search has tried everything" {
-  box = box_of(6, "1 released by 2\n1 locks 2")
+  box = busy_box_of(6, "1 released by 2\n1 locks 2")
   expect find(box, pull(1)) == :impossible
   expect find(box, pull(1), max_tries: 20) == :not_found
 }
@@ -83,7 +89,7 @@ test "a train is sent away early, if it would be shut in by the time that it's i
 
 // A large frame is too much for the exhaustive search, so these rely on the other two.
 test "a train's way off the points is cleared, in a large frame" {
-  var box = box_of(180, """
+  var box = busy_box_of(180, """
     points 1 a to b or spur
     points 2 x or b to c
     track outside to a
@@ -99,7 +105,7 @@ test "a train's way off the points is cleared, in a large frame" {
 }
 
 test "a train that can't be sent on is turned back, in a large frame" {
-  var box = box_of(180, """
+  var box = busy_box_of(180, """
     track outside to a to b to c to outside
     signal 1 stops down trains at b
     signal 2 stops up trains at b
@@ -119,20 +125,20 @@ test "a train that can't be sent on is turned back, in a large frame" {
 
 test "a long chain of releases is followed through a large frame" {
   chain = List.filled_by(40, i => "{i + 1} released by {i + 2}\n").join("")
-  expect find(box_of(180, chain), pull(1))
+  expect find(busy_box_of(180, chain), pull(1))
     == :moves(List.filled_by(40, i => Move.lever(pull(41 - i))))
 }
 
 test "a long route is set, though its moves could be made in a great many orders" {
   // Each of 15 sets of points has to be unbolted, moved and bolted again.
   route = List.filled_by(15, i => "1 released by {10 + i} and {30 + i}\n{30 + i} holds {10 + i}\n")
-  var box = box_of(60, route.join(""))
+  var box = busy_box_of(60, route.join(""))
   for bolt in 30..45 { box.move_lever(pull(bolt)) }
   expect find(box, pull(1)) is :moves(moves) and moves.size == 45
 }
 
 test "a routed train is sent on past the points, in a large frame" {
-  var box = box_of(180, """
+  var box = busy_box_of(180, """
     track outside to a to b to c
     points 2 c to spur or d
     track spur to buffers
@@ -147,7 +153,7 @@ test "a routed train is sent on past the points, in a large frame" {
 }
 
 test "a signal is pulled afresh, once the train ahead is off its route, in a large frame" {
-  var box = box_of(180, """
+  var box = busy_box_of(180, """
     track outside to a to b to c to outside
     signal 2 stops down trains at a
     route down from a

@@ -52,8 +52,21 @@ pub fn Levers.with_moved(self, lever: Lever) -> Levers {
   Levers { reversed }
 }
 
+// Returns how the levers would stand if all but these were put back.
+pub fn Levers.only(self, kept: Set<Lever>) -> Levers {
+  claim every lever: Lever {
+    result.reversed.has(lever) == (@reversed.has(lever) and kept.has(lever))
+  }
+
+  var reversed = copy @reversed
+  reversed.retain(lever => kept.has(lever))
+  Levers { reversed }
+}
+
 // Returns each lever that the lock names, in the order that it's written.
 pub fn Lock.levers(self) -> List<Lever> {
+  claim every lever: Lever { result.has(lever) == names(self, lever) }
+
   in_rule: List<Lever> = match @rule {
     :locks(first, second) | :holds(first, second, _) => [first, second]
     :released_by(released, releases) => [released] + releases
@@ -94,6 +107,14 @@ pub fn Lock.stops(self, lever: Lever, now: Levers, next: Levers, trains: Trains)
 
 pub spec fn stands(levers: Levers, lever: Lever, position: Position) -> Bool {
   levers.reversed.has(lever) == (position is :reversed)
+}
+
+pub spec fn names(lock: Lock, lever: Lever) -> Bool {
+  (any condition in lock.conditions { condition.lever == lever }) or match lock.rule {
+    :locks(first, second) | :holds(first, second, _) => lever == first or lever == second
+    :released_by(released, releases) => lever == released or releases.has(lever)
+    :train_holds(_, held, _) => lever == held
+  }
 }
 
 pub spec fn meets_conditions(lock: Lock, levers: Levers) -> Bool {

@@ -112,7 +112,8 @@ test "a refusal names the train that holds the lever" {
 }
 
 test "a search that gives up doesn't say that there's no way" {
-  frame = List.filled_by(30, i => "lever {i + 1}\n").join("") + "1 released by 2\n1 locks 2"
+  levers = List.filled_by(30, i => "lever {i + 1}\nsignal {i + 1} stops up trains at a\n").join("")
+  frame = "track outside to a to outside\n{levers}1 released by 2\n1 locks 2"
   expect last_answer(frame, "pull 1").last() == "  A brief search found no way to free it."
 }
 

@@ -24,7 +24,7 @@ pub spec fn held_for(box: SignalBox, name: Str) -> [Text] {
   if box.routes.get(name) is some(route) { ahead(route) } else { [] }
 }
 
-spec fn differ_only_in(a: Levers, b: Levers, moved: Lever) -> Bool {
+pub spec fn differ_only_in(a: Levers, b: Levers, moved: Lever) -> Bool {
   every lever: Lever {
     (a.reversed.has(lever) != b.reversed.has(lever)) == (lever == moved)
   }

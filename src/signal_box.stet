@@ -1,7 +1,7 @@
 // A signal box in use: how its levers stand, where its trains are, and which moves it allows.
 part proofs/signal_box
 
-import ./frame { Frame }
+import ./frame { Frame, is_working }
 import ./locks { Lever, Levers, Lock, Setting, is_broken, meets_conditions, stands }
 import ./routes { Route, ahead, knows_its_points }
 import ./rules
@@ -13,6 +13,8 @@ import ./trains { Heading, Train, Trains, occupant }
 
 pub type SignalBox {
   pub readonly frame: Frozen<Frame>,
+  // The frame's levers that aren't spares.
+  pub readonly working: Frozen<Set<Lever>>,
   pub readonly levers: Levers,
   pub readonly trains: Trains,
   // The route of each train that has sections held for it, by the train's name.
@@ -20,6 +22,7 @@ pub type SignalBox {
   pub readonly spent: Spent,
 }
   claim joins_both_ways(@frame.track)
+  claim every lever: Lever { @working.has(lever) == is_working(@frame, lever) }
   // No order of moves ends with a lock broken.
   claim every lock in @frame.locks { not is_broken(lock, @levers) }
   // No two trains are ever in one section.
@@ -75,8 +78,10 @@ pub fn SignalBox.new(take frame: Frame) -> SignalBox {
   proved require joins_both_ways(frame.track)
   claim rules.is_at_start(result, old frame)
 
+  working = frame.working_levers()
   SignalBox {
     frame: Frozen.of(frame),
+    working: Frozen.of(working),
     levers: Levers {},
     trains: Map(),
     routes: Map(),
@@ -86,7 +91,12 @@ pub fn SignalBox.new(take frame: Frame) -> SignalBox {
 
 // Returns a box whose levers stand as these do, and that no train has ever been in.
 pub fn SignalBox.without_trains(self) -> SignalBox {
-  SignalBox { frame: @frame, levers: @levers, trains: Map(), routes: Map(), spent: Set() }
+  SignalBox { ..self, trains: Map(), routes: Map(), spent: Set() }
+}
+
+// Returns this box with each of its spare levers put back.
+pub fn SignalBox.with_spares_normal(self) -> SignalBox {
+  SignalBox { ..self, levers: @levers.only(@working) }
 }
 
 // Returns why the lever can't be moved to that position, or none if it can.

@@ -87,6 +87,17 @@ pub fn Track.has_any_points(self, section: Str) -> Bool {
   @end(section, :up) is :points(_) or @end(section, :down) is :points(_)
 }
 
+// Returns the lever of each set of points, and of each signal.
+pub fn Track.levers(self) -> List<Lever> {
+  claim every lever: Lever { result.has(lever) == is_worked_by(self, lever) }
+
+  points_levers(@up_ends) + points_levers(@down_ends) + @signals.map(signal => signal.lever)
+}
+
+fn points_levers(ends: Map<Text, End>) -> List<Lever> {
+  ends.filter_map((_, end) => if end is :points(points) { points.lever } else { none })
+}
+
 pub fn Track.has_signal(self, section: Str, heading: Heading) -> Bool {
   @signals.any(signal => signal.section == section and signal.heading == heading)
 }
@@ -230,6 +241,12 @@ pub spec fn listed_end(track: Track, section: Str, heading: Heading) -> End? {
 pub spec fn works_points(track: Track, section: Str, lever: Lever) -> Bool {
   (track.up_ends.get(section) is some(:points(up)) and up.lever == lever)
     or (track.down_ends.get(section) is some(:points(down)) and down.lever == lever)
+}
+
+// The lever works points or a signal somewhere.
+pub spec fn is_worked_by(track: Track, lever: Lever) -> Bool {
+  (any section: Text { works_points(track, section, lever) })
+    or any signal in track.signals { signal.lever == lever }
 }
 
 pub spec fn has_leg(end: End, to: Str) -> Bool {

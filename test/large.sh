@@ -30,6 +30,18 @@ done
 echo "pull 180" | "$PROGRAM" box > out || [ $? = 1 ]
 [ "$(tail -n 1 out)" = "  A brief search found no way to free it." ]
 
+# Only levers 1 to 12 work, and 5,000 of the spares are pulled. Nothing can free 1.
+awk 'BEGIN {
+  for (lever = 1; lever <= 100012; lever++) print "lever", lever
+  print "track outside to a to outside"
+  for (lever = 3; lever <= 12; lever++) print "signal", lever, "stops up trains at a"
+  print "1 locks 2"
+  print "1 released by 2"
+}' > spares
+awk 'BEGIN { for (lever = 5012; lever > 12; lever--) print "pull", lever; print "pull 1" }' \
+  | "$PROGRAM" spares > out || [ $? = 1 ]
+[ "$(tail -n 1 out)" = "  No sequence of moves can free it." ]
+
 awk 'BEGIN {
   print "track outside to s0"
   for (i = 0; i < 100000; i++) print "track s" i, "to s" i + 1

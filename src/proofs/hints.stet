@@ -206,11 +206,13 @@ spec fn is_seen(seen: Set<StateKey>, box: SignalBox) -> Bool {
   any key in seen { is_key_of(key, box) }
 }
 
-// Each legal move from this state leads to one that's been seen.
+// Each legal move from this state, but a spare's, leads to one that's been seen.
 spec fn is_explored(seen: Set<StateKey>, box: SignalBox) -> Bool {
   every move: Move {
     every after: SignalBox {
-      if is_legal_step(box, move, after) { is_seen(seen, after) }
+      if is_legal_step(box, move, after) and moves_no_spare(box.frame, move) {
+        is_seen(seen, after)
+      }
     }
   }
 }
@@ -270,10 +272,10 @@ proof fn adds_state(
   }
 }
 
-// Each move that's allowed is among those that were made.
+// Each move that's allowed, but a spare's, is among those that were made.
 spec fn has_every_move(from: SignalBox, reached: [(Move, SignalBox)]) -> Bool {
   every move: Move {
-    if is_allowed(from, move) {
+    if is_allowed(from, move) and moves_no_spare(from.frame, move) {
       any (made, _) in reached { made == move }
     }
   }
@@ -286,6 +288,7 @@ proof fn explores(seen: Set<StateKey>, from: SignalBox, reached: [(Move, SignalB
       every after: SignalBox {
         if has_every_move(from, reached)
             and is_alike(from, twin)
+            and moves_no_spare(from.frame, move)
             and is_legal_step(twin, move, after) {
           is_seen(seen, after)
         }
@@ -306,6 +309,7 @@ proof fn explores(seen: Set<StateKey>, from: SignalBox, reached: [(Move, SignalB
 
 proof fn stays_among_seen(start: SignalBox, goal: Setting, seen: Set<StateKey>, moves: [Move]) {
   require is_seen(seen, start) and is_accounted_for(start, goal, seen, [], none)
+  require moves.all(move => moves_no_spare(start.frame, move))
   claim every end: SignalBox {
     if is_legal_path(start, moves, end) { is_seen(seen, end) }
   }
@@ -319,28 +323,58 @@ proof fn no_way_out(start: SignalBox, goal: Setting, seen: Set<StateKey>) {
   }
 
   if is_seen(seen, start) and is_accounted_for(start, goal, seen, [], none) {
-    prove every moves: List<Move> { not is_way_to(start, moves, goal) } by {
+    prove every moves: List<Move> {
+      if moves.all(move => moves_no_spare(start.frame, move)) { not is_way_to(start, moves, goal) }
+    } by {
       stays_among_seen(start, goal, seen, moves)
     }
   }
 }
 
-// `bare` has the box's levers, and no trains or spent signals.
+// `bare` has the box's working levers, with each spare normal, and no trains or spent signals.
 spec fn is_bare_twin(bare: SignalBox, box: SignalBox) -> Bool {
-  rules.has_same_levers(bare, box) and bare.trains.is_empty() and bare.spent.is_empty()
+  identical(bare.frame, box.frame)
+    and bare.trains.is_empty()
+    and bare.spent.is_empty()
+    and every lever: Lever {
+      bare.levers.reversed.has(lever)
+        == (box.levers.reversed.has(lever) and is_working(box.frame, lever))
+    }
 }
 
-// Trains only ever get in a lever's way.
+// Trains only ever get in a lever's way, and no lock looks at a spare.
 proof fn throws_without_trains(box: SignalBox, bare: SignalBox, move: Setting) {
-  require is_bare_twin(bare, box) and rules.may_throw(box, move)
+  require is_bare_twin(bare, box)
+    and rules.may_throw(box, move)
+    and is_working(box.frame, move.lever)
   claim rules.may_throw(bare, move)
+
+  prove every lock in box.frame.locks { not rules.really_holds(bare, lock, move.lever) } by {
+    prove every lever: Lever {
+      if names(lock, lever) { is_working(box.frame, lever) }
+    }
+
+    prove not has_hold_of(lock, move.lever, bare.levers, bare.trains)
+    prove every next: Levers {
+      if rules.differ_only_in(box.levers, next, move.lever) and not is_broken(lock, next) {
+        not rules.really_holds(bare, lock, move.lever)
+      }
+    } by {
+      bare_next = next.only(box.working)
+      prove rules.differ_only_in(bare.levers, bare_next, move.lever)
+      prove not is_broken(lock, bare_next)
+    }
+  }
 }
 
-// At most `count` legal moves bring an empty box's levers to stand as they do at the end.
+// At most `count` legal moves bring an empty box's working levers to stand as they do at the end.
 spec fn can_copy_levers(bare: SignalBox, count: Int, end: SignalBox) -> Bool {
   any moves: List<Move> {
     any twin: SignalBox {
-      moves.size <= count and is_legal_path(bare, moves, twin) and is_bare_twin(twin, end)
+      moves.size <= count
+        and moves.all(move => moves_no_spare(bare.frame, move))
+        and is_legal_path(bare, moves, twin)
+        and is_bare_twin(twin, end)
     }
   }
 }
@@ -354,16 +388,19 @@ proof fn copies_move(
   end: SignalBox,
 ) {
   require is_legal_path(bare, moves, twin) and is_bare_twin(twin, before)
+  require moves.all(move => moves_no_spare(bare.frame, move))
   require rules.is_any_move(before, end) and moves.size < count <= Size.max_items()
   claim can_copy_levers(bare, count, end)
 
   prove every move: Setting {
-    if rules.may_throw(before, move) and rules.has_thrown(before, end, move) {
+    if rules.may_throw(before, move)
+        and rules.has_thrown(before, end, move)
+        and is_working(bare.frame, move.lever) {
       can_copy_levers(bare, count, end)
     }
   } by {
     throws_without_trains(before, twin, move)
-    next = signal_box.with_levers_of(twin, end)
+    next = signal_box.with_levers_of(twin, end.with_spares_normal())
     prove is_legal_step(twin, :lever(move), next)
     prove is_legal_path(bare, moves + [Move.lever(move)], next)
   }
@@ -379,6 +416,7 @@ proof fn copies_path(start: SignalBox, bare: SignalBox, passed: [SignalBox], end
     prove every moves: List<Move> {
       every twin: SignalBox {
         if moves.size < passed.size
+            and moves.all(move => moves_no_spare(bare.frame, move))
             and is_legal_path(bare, moves, twin)
             and is_bare_twin(twin, before) {
           can_copy_levers(bare, passed.size, end)
@@ -392,8 +430,10 @@ proof fn copies_path(start: SignalBox, bare: SignalBox, passed: [SignalBox], end
   }
 }
 
-// A lever that can't be freed in an empty box can't be freed whatever is done with trains.
+// A lever that can't be freed in an empty box can't be freed whatever is done with trains and
+// spares.
 proof fn trains_are_no_help(start: SignalBox, bare: SignalBox, goal: Setting) {
+  require is_working(start.frame, goal.lever)
   claim if is_bare_twin(bare, start) and has_no_way_to(bare, goal) { is_held_for_good(start, goal) }
 
   if is_bare_twin(bare, start) and has_no_way_to(bare, goal) {
