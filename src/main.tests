@@ -868,3 +868,22 @@ test "spare levers don't hide that nothing can free a lever" with scenarios {
       """,
   )
 }
+
+test "a missing name doesn't swallow the next move" with scenarios {
+  frame = "lever 1 Home\ntrack outside to a to outside\n"
+  moves = "place show at a heading up\npull 1, remove, show\nrun , show\nshow\n"
+  mistake = "expected a train's name, but found \",\""
+  with_tool(() => {
+    expect run_frame(frame, moves) == CommandResult {
+      exit_code: 2,
+      stdout: "show is at a, heading up.\n   1  normal    free    Home\nshow is at a, heading up.\n",
+      stderr: "standard input, line 2: {mistake}\nstandard input, line 3: {mistake}\n",
+    }
+  })
+}
+
+test "a train may be named after a move, and have a comma after its name" with scenarios {
+  moves = "place show at a, heading up, turn show, remove show,\n"
+  answers = "show is at a, heading up.\nshow is at a, heading down.\nRemoved show."
+  check_session("track outside to a to outside", moves, answers, exit_code: 0)
+}
