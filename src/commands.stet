@@ -90,3 +90,26 @@ test "a move that's cut short or has no heading is a mistake" {
   )
   expect parse_line(line) fails words.Mistake { message }
 }
+
+test "a comma is a mistake just before a train's name, and does for a space anywhere else" {
+  name = each("goods", "show", "run")
+  move = each(
+    "place {name} at a heading up",
+    "advance {name}",
+    "run {name}",
+    "Turn {name}",
+    "remove {name}",
+    "pull 2",
+    "replace 2",
+  )
+  parts = "pull 1 {move} help".split(' ').list()
+  at = each(0..=parts.size)
+  line = "{parts[..at].join(" ")}{each(",", ", ", " ,", "\t, ,")}{parts[at..].join(" ")}"
+  if at == 3 and parts[at] == name {
+    expect parse_line(line) fails words.Mistake {
+      message: "expected a train's name, but found \",\"",
+    }
+  } else {
+    expect parse_line(line) == parse_line(parts.join(" "))
+  }
+}
