@@ -40,6 +40,8 @@ None.
 - Since track has one down direction, it can form a circle, but not a triangle or a reversing loop.
 - A line of moves with a mistake is skipped whole, and practice goes on. A refusal doesn't stop the
   moves after it, even on the same line.
+- Among moves, a comma counts as a space, except between `place`, `advance`, `run`, `turn` or `remove`
+  and the next word. A train may be named after a move.
 - Moving a lever that doesn't exist, or to where it already is, is a refusal that names no lock.
 - If several things stop a train, one is named: signals first, then buffers or points, then a train or
   a section that's held for one. Along a route, that goes for each section in its turn.

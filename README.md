@@ -18,6 +18,7 @@ file can't be read or a line has a mistake.
 ## Moves
 Practice starts with every lever *normal*, and no trains. A lever that's pulled is *reversed*. Put
 each move on a line of its own, or put commas between them, so a suggestion can be pasted back in.
+A comma between a move and its train's name is a mistake, as in `remove, show`.
 
 | Move | What it does |
 |-|-|

@@ -2,7 +2,7 @@
 import ./hints { Move }
 import ./locks { Setting }
 import ./trains { Train }
-import ./words { Words, without_comment }
+import ./words { Mistake, Words, without_comment }
 
 pub type Command =
   | lever(Setting)
@@ -43,21 +43,30 @@ fn read_command(edit words: Words) -> Command {
   }
 
   if words.eat("place") { return read_placing(edit words) }
-  if words.eat("advance") { return :advance(words.name("a train's name")) }
-  if words.eat("run") { return :run(words.name("a train's name")) }
-  if words.eat("turn") { return :turn(words.name("a train's name")) }
-  if words.eat("remove") { return :remove(words.name("a train's name")) }
+  if words.eat("advance") { return :advance(read_train_name(edit words)) }
+  if words.eat("run") { return :run(read_train_name(edit words)) }
+  if words.eat("turn") { return :turn(read_train_name(edit words)) }
+  if words.eat("remove") { return :remove(read_train_name(edit words)) }
   if words.eat("show") { return :show }
   if words.eat("help") { return :help }
   fail words.unexpected("a move (\"help\" lists them)")
 }
 
 fn read_placing(edit words: Words) -> Command {
-  name = words.name("a train's name")
+  name = read_train_name(edit words)
   words.keyword("at")
   section = words.name("a section's name")
   words.keyword("heading")
   :place(name, Train { section, heading: words.heading() })
+}
+
+// A train may be named after a move, so only a comma tells "remove, show" from "remove show".
+fn read_train_name(edit words: Words) -> Text {
+  if words.is_after_comma {
+    fail Mistake { message: "expected a train's name, but found \",\"" }
+  }
+
+  words.name("a train's name")
 }
 
 // Writes the move as the trainee would type it.
@@ -84,11 +93,12 @@ test "a move that's cut short or has no heading is a mistake" {
   (line, message) = each(
     ("advance", "expected a train's name, but the line ends"),
     ("remove", "expected a train's name, but the line ends"),
+    ("remove, # a comment", "expected a train's name, but the line ends"),
     ("place goods at", "expected a section's name, but the line ends"),
     ("place goods at a heading", "expected \"up\" or \"down\", but the line ends"),
     ("place goods at a heading west", "expected \"up\" or \"down\", but found \"west\""),
   )
-  expect parse_line(line) fails words.Mistake { message }
+  expect parse_line(line) fails Mistake { message }
 }
 
 test "a comma is a mistake just before a train's name, and does for a space anywhere else" {
@@ -106,9 +116,7 @@ test "a comma is a mistake just before a train's name, and does for a space anyw
   at = each(0..=parts.size)
   line = "{parts[..at].join(" ")}{each(",", ", ", " ,", "\t, ,")}{parts[at..].join(" ")}"
   if at == 3 and parts[at] == name {
-    expect parse_line(line) fails words.Mistake {
-      message: "expected a train's name, but found \",\"",
-    }
+    expect parse_line(line) fails Mistake { message: "expected a train's name, but found \",\"" }
   } else {
     expect parse_line(line) == parse_line(parts.join(" "))
   }

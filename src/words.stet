@@ -6,7 +6,7 @@ import ./trains { Heading }
 pub data Mistake { message: Text }
 
 // The part of a line that's still to be read. Spaces and commas separate words.
-pub type Words { rest: Str }
+pub type Words { rest: Str, pub readonly is_after_comma: Bool = false }
 
 const separators = ascii_set(" \t,")
 
@@ -29,7 +29,11 @@ pub fn Words.is_empty(self) -> Bool { @rest.is_empty() }
 // Returns the next word, which is empty at the end of the line.
 fn Words.peek(self) -> Str { @rest[..(@rest.find_in(separators) else @rest.size)] }
 
-pub fn Words.skip(edit self) { @rest = @rest[@peek().size..].trim_chars(separators) }
+pub fn Words.skip(edit self) {
+  after = @rest[@peek().size..]
+  @is_after_comma = after.trim_start().starts_with(",")
+  @rest = after.trim_chars(separators)
+}
 
 pub fn Words.is_at(self, keyword: Str) -> Bool { @peek().equals_no_case_ascii(keyword) }
 
