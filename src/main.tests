@@ -887,3 +887,18 @@ test "a train may be named after a move, and have a comma after its name" with s
   answers = "show is at a, heading up.\nshow is at a, heading down.\nRemoved show."
   check_session("track outside to a to outside", moves, answers, exit_code: 0)
 }
+
+test "a good line isn't blamed for a mistake in the points below it" with scenarios {
+  frame = """
+    lever 1
+    track outside to a to b to outside
+    track a to c to buffers
+    points 1 a to b or c please
+    """
+  with_tool(() => {
+    expect run_frame(frame, "pull 1\n") == CommandResult {
+      exit_code: 2,
+      stderr: "box.frame, line 4: expected nothing more, but found \"please\"\n",
+    }
+  })
+}
