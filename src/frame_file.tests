@@ -1,3 +1,6 @@
+import random
+import ./model_track
+
 const four_levers = "lever 1\nlever 2\nlever 3\nlever 4\n"
 
 fn rules_of(line: Str) -> List<Rule> { parse(four_levers + line).locks.map(lock => lock.rule) }
@@ -303,5 +306,26 @@ test "a label is a mistake just if a lock's words have a number somewhere after 
     expect mistake_in(line) == like_a_lock
   } else {
     expect parse(line).labels[5] == text
+  }
+}
+
+fn first_line_blamed(lines: [Text]) -> Int? {
+  _ = parse(lines.join("\n")) catch bad { return bad.mistakes.map(mistake => mistake.line).min() }
+  none
+}
+
+test "a line that can't be read never gets a line above it blamed" {
+  var rng = random.new(each(0..100))
+  good = model_track.random_layout(edit rng).railway().lines + ["1 locks 2", "train at a holds 3"]
+  expect first_line_blamed(good) is none
+  for index, line in good {
+    parts = line.split(' ').list()
+
+    // Any word may be garbled, but for the rest of a lever's line, which is its label.
+    for at in 0..=(if parts[0] == "lever" { 1 } else { parts.size }) {
+      var lines = copy good
+      lines[index] = "{parts[..at].join(" ")} \u{1b}{parts[at..].join(" ")}"
+      expect first_line_blamed(lines) == index + 1
+    }
   }
 }
