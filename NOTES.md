@@ -1,7 +1,9 @@
 # Notes
 
 ## Open questions
-None.
+- Do points count as "a join between two sections" at the end where they stand? With `track a to b`
+  and then `points 1 a to c or d`, no later line could mend the clash at a. So for now it's reported at
+  once, with any other mistakes, as a clash of `buffers` or `outside` is. A clash at c or d waits.
 
 ## Rules that must always hold
 1. A refused move changes nothing.
@@ -24,14 +26,16 @@ None.
     the rest are still legal and free the lever.
 16. Spare levers change no answer, except to `show` and their own moves. A spare is a lever that no
     lock, condition, points or signal names.
+17. A frame's line that can't be read never gets a line above it blamed.
 
 ## Other rules
 - Keywords may be in capitals, but the names of trains and sections have to match exactly.
   A name can't have a control character or a direction mark in it, since it couldn't be shown.
 - A line may end in LF, CR LF, CR, or any other of Unicode's line breaks, in a frame or among moves.
   A tab counts as a space, even in a label.
-- A frame with mistakes runs no moves, and the first mistake on each of its lines is reported. Ends
-  that lead nowhere are reported once there are no other mistakes.
+- A frame with mistakes runs no moves, and the first mistake on each of its lines is reported. But a
+  join between two sections that clashes with an earlier line is only reported once no line has another
+  mistake, and ends that lead nowhere come last of all.
 - A lever whose label reads like a lock still counts as introduced for the lines below.
 - The message for an unknown statement lists every kind, including `route`, in every frame.
 - A lock can't name the same lever twice, even in its conditions.

@@ -193,6 +193,8 @@ The proofs about suggestions take Stet's own maps and sets on trust.
 - That a good frame or move is accepted and means what this page says, and that mistakes are reported.
   After `holds`, lists of up to four levers are tried with every mix of positions. Each has to be
   a mistake or mean one line for each lever, as its positions call for.
+- That a label which reads like a lock is a mistake, and so is a comma before a train's name.
+- That a frame's line which can't be read never gets a line above it blamed.
 - That each move that's typed is tried once, in its turn.
 - That what's printed matches the reason, the journey or the suggestion that was worked out. That
   includes each lock that's quoted, and its line number.

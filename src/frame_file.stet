@@ -10,7 +10,8 @@ import ./words { Mistake, Words, with_plain_breaks, without_comment }
 pub data LineMistake { line: Int, message: Text }
 pub data BadFrame { mistakes: List<LineMistake> }
 
-// Fails with the first mistake on each line that has one.
+// Fails with the first mistake on each line that has one. Joins that clash are only reported if
+// there are none of those, and loose ends last of all.
 pub fn parse(text: Str) -> Frame {
   claim if succeeds { joins_both_ways(result.track) }
 
@@ -31,10 +32,11 @@ pub fn parse(text: Str) -> Frame {
     disputed_lines.grow_to(disputed.size, index + 1)
   }
 
-  // A disputed join was read before any other mistake on its line, so it goes first.
-  mistakes = unsettled_joins(frame.track, disputed, disputed_lines) + mistakes
-  mistakes.sort_by(mistake => mistake.line)
-  mistakes.dedup_by(mistake => mistake.line)
+  // A line with a mistake may have been meant to settle a disputed join.
+  if mistakes.is_empty() {
+    mistakes = unsettled_joins(frame.track, disputed, disputed_lines)
+    mistakes.dedup_by(mistake => mistake.line)
+  }
 
   // A line with a mistake leaves loose ends, which would only distract from it.
   if mistakes.is_empty() { mistakes = loose_ends(frame.track, section_lines) }

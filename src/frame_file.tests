@@ -168,12 +168,20 @@ test "a scissors crossover is four sets of points, in any order" {
   expect track.end("b", :up) == :points(Points { lever: 2, normal: "a", reversed: "x" })
 }
 
-test "two tracks that meet without points are the first mistake on the second one's line" {
+test "two tracks that meet without points are reported once no line has another mistake" {
   expect parse("track a to c\nlever\ntrack b to c to\nlever") fails BadFrame {
     mistakes: [
       LineMistake { line: 2, .. },
-      LineMistake { line: 3, message: "the up end of c already leads somewhere else" },
+      LineMistake { line: 3, message: "expected a section's name, but the line ends" },
       LineMistake { line: 4, .. },
+    ],
+  }
+
+  // Each line has one report, however many of its joins clash, and loose ends have none yet.
+  expect parse("track a to c to d\ntrack b to c to e\ntrack x to d") fails BadFrame {
+    mistakes: [
+      LineMistake { line: 2, message: "the up end of c already leads somewhere else" },
+      LineMistake { line: 3, message: "the up end of d already leads somewhere else" },
     ],
   }
 
