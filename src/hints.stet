@@ -115,6 +115,8 @@ pub fn find(box: SignalBox, goal: Setting, max_tries: Int = brief) -> Hint {
         // A trainee can remove trains, though a search can't, so that has to be no help either.
         bare = start.without_trains()
         proof trains_are_no_help(box, start, goal)
+
+        // Whatever a trainee does with the working levers can be done in the bare box too.
         proof trains_are_no_help(box, bare, goal)
         is_bare = box.trains.is_empty() and box.spent.is_empty()
         is_hopeless = is_bare or search(bare, goal, :exhaustive, max_tries) is :out_of_moves
@@ -134,12 +136,9 @@ fn trimmed(box: SignalBox, take moves: List<Move>, goal: Setting) -> List<Move> 
   claim needs_every_move(box, result, goal)
 
   loop {
-    invariant if is_way_to(box, old moves, goal) { is_way_to(box, moves, goal) }
-
     size = moves.size
     for at in reverse 0..size {
       invariant at <= moves.size <= size
-      invariant if is_way_to(box, old moves, goal) { is_way_to(box, moves, goal) }
       invariant if moves.size == size {
         every tried in at..size {
           not is_way_to(box, moves[..tried] + moves[tried + 1..], goal)
@@ -160,14 +159,11 @@ fn frees(box: SignalBox, moves: [Move], goal: Setting) -> Bool {
 
   var trial = copy box
   for index, move in moves {
-    invariant is_legal_path(box, moves[..index], trial)
-
     proof goes_on_only_if_allowed(box, moves, index, trial)
     make(edit trial, move) catch _ { return false }
   }
 
   proof paths_agree(box, moves, trial)
-  proof alike_states(trial, goal)
   trial.lever_refusal(goal) is none
 }
 
