@@ -18,7 +18,8 @@ file can't be read or a line has a mistake.
 ## Moves
 Practice starts with every lever *normal*, and no trains. A lever that's pulled is *reversed*. Put
 each move on a line of its own, or put commas between them, so a suggestion can be pasted back in.
-A comma between a move and its train's name is a mistake, as in `remove, show`.
+A comma between a move and its train's name is a mistake, as in `remove, show`. Anywhere else, a
+comma counts as a space. A line with a mistake is skipped whole.
 
 | Move | What it does |
 |-|-|
@@ -36,9 +37,9 @@ buffers. Points can't be moved while a train stands on them. A frame with [route
 more.
 
 A suggestion teaches real working, so it never uses `remove`. If that's the only way to free a lever,
-the search just says that it found none. A suggestion of up to 100 moves has no needless one, though
-there may be a shorter way. Spare levers, which no lock, condition, points or signal names, make no
-difference to the search.
+the answer is "A brief search found no way to free it." A suggestion of up to 100 moves has no
+needless one, though there may be a shorter way. Spare levers, which no lock, condition, points or
+signal names, make no difference to the search.
 
 ## Describing a frame
 [examples/ashcombe.frame](examples/ashcombe.frame) is a whole box. Write one statement on each line,
@@ -100,7 +101,8 @@ A position after `when` belongs to the condition, so `1 holds 2 and 3 when 4 nor
 
 Any lock may end with conditions, as in `1 holds 2 when 3 reversed and 4 normal`, and is only in force
 while all of them are met. A lever in a condition is itself refused if moving it would leave a `locks`
-or a `released by` broken.
+or a `released by` broken. So with `1 locks 2 when 3 reversed`, 1 and 2 may both be pulled while 3 is
+normal, and then 3 can't be.
 
 ### Routes
 `route up from cutting` (or `down`) puts route locking on all the signals that stop up trains at
@@ -114,7 +116,7 @@ route as it comes to it, and stops where one isn't clear.
 
 Each section is *held* for the train until it arrives there, so points come free behind it one
 section at a time. Meanwhile:
-- Points in a held section can't move, and `show` calls their lever locked.
+- Points at either end of a held section can't move, and `show` calls their lever locked.
 - No other train may enter a held section or be placed in it. It doesn't count for `train at`.
 - The train can't turn or be removed, and its line names the route's last section.
 
