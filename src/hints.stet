@@ -1,5 +1,5 @@
 // Searches briefly for moves that would free a lever.
-part proofs/hints
+part proofs/alike_states, proofs/bare_box, proofs/exhaustive_search
 
 import ./frame { Frame, is_working }
 import ./locks { Lever, Levers, Setting, has_hold_of, is_broken, names }
@@ -30,6 +30,14 @@ const brief = 30_000
 
 // Trimming plays a suggestion again for each of its moves, so a longer one is left as it was found.
 const longest_to_trim = 100
+
+spec fn is_allowed(box: SignalBox, move: Move) -> Bool {
+  match move {
+    :lever(setting) => rules.may_throw(box, setting)
+    :advance(name) => rules.may_advance(box, name)
+    :turn(name) => rules.may_turn(box, name)
+  }
+}
 
 // The rules allow the move, and it takes the box from one state to the other.
 spec fn is_legal_step(before: SignalBox, move: Move, after: SignalBox) -> Bool {

@@ -1,0 +1,125 @@
+// Why trains and spares are no help. Whatever a trainee does with the working levers can also be
+// done in a bare box, which has no trains and has every spare normal. So a lever that can't be
+// freed there can't be freed at all.
+part of hints
+
+// `bare` has the box's working levers, with each spare normal, and no trains or spent signals.
+spec fn is_bare_twin(bare: SignalBox, box: SignalBox) -> Bool {
+  identical(bare.frame, box.frame)
+    and bare.trains.is_empty()
+    and bare.spent.is_empty()
+    and every lever: Lever {
+      bare.levers.reversed.has(lever)
+        == (box.levers.reversed.has(lever) and is_working(box.frame, lever))
+    }
+}
+
+// Trains only ever get in a lever's way, and no lock looks at a spare.
+proof fn throws_without_trains(box: SignalBox, bare: SignalBox, move: Setting) {
+  require is_bare_twin(bare, box)
+    and rules.may_throw(box, move)
+    and is_working(box.frame, move.lever)
+  claim rules.may_throw(bare, move)
+
+  prove every lock in box.frame.locks { not rules.really_holds(bare, lock, move.lever) } by {
+    prove every lever: Lever {
+      if names(lock, lever) { is_working(box.frame, lever) }
+    }
+
+    prove not has_hold_of(lock, move.lever, bare.levers, bare.trains)
+    prove every next: Levers {
+      if rules.differ_only_in(box.levers, next, move.lever) and not is_broken(lock, next) {
+        not rules.really_holds(bare, lock, move.lever)
+      }
+    } by {
+      bare_next = next.only(box.working)
+      prove rules.differ_only_in(bare.levers, bare_next, move.lever)
+      prove not is_broken(lock, bare_next)
+    }
+  }
+}
+
+// At most `count` legal moves bring an empty box's working levers to stand as they do at the end.
+spec fn can_copy_levers(bare: SignalBox, count: Int, end: SignalBox) -> Bool {
+  any moves: List<Move> {
+    any twin: SignalBox {
+      moves.size <= count
+        and moves.all(move => moves_no_spare(bare.frame, move))
+        and is_legal_path(bare, moves, twin)
+        and is_bare_twin(twin, end)
+    }
+  }
+}
+
+proof fn copies_move(
+  bare: SignalBox,
+  count: Int,
+  moves: [Move],
+  twin: SignalBox,
+  before: SignalBox,
+  end: SignalBox,
+) {
+  require is_legal_path(bare, moves, twin) and is_bare_twin(twin, before)
+  require moves.all(move => moves_no_spare(bare.frame, move))
+  require rules.is_any_move(before, end) and moves.size < count <= Size.max_items()
+  claim can_copy_levers(bare, count, end)
+
+  prove every move: Setting {
+    if rules.may_throw(before, move)
+        and rules.has_thrown(before, end, move)
+        and is_working(bare.frame, move.lever) {
+      can_copy_levers(bare, count, end)
+    }
+  } by {
+    throws_without_trains(before, twin, move)
+    next = signal_box.with_levers_of(twin, end.with_spares_normal())
+    prove is_legal_step(twin, :lever(move), next)
+    prove is_legal_path(bare, moves + [Move.lever(move)], next)
+  }
+}
+
+proof fn copies_path(start: SignalBox, bare: SignalBox, passed: [SignalBox], end: SignalBox) {
+  require is_bare_twin(bare, start) and is_any_path(start, passed, end)
+  require passed.size <= Size.max_items()
+  claim can_copy_levers(bare, passed.size, end)
+
+  if passed.last() is some(before) {
+    copies_path(start, bare, passed[..passed.size - 1], before)
+    prove every moves: List<Move> {
+      every twin: SignalBox {
+        if moves.size < passed.size
+            and moves.all(move => moves_no_spare(bare.frame, move))
+            and is_legal_path(bare, moves, twin)
+            and is_bare_twin(twin, before) {
+          can_copy_levers(bare, passed.size, end)
+        }
+      }
+    } by {
+      copies_move(bare, passed.size, moves, twin, before, end)
+    }
+  } else {
+    prove is_legal_path(bare, [], bare)
+  }
+}
+
+// A lever that can't be freed in an empty box can't be freed whatever is done with trains and
+// spares.
+proof fn trains_are_no_help(start: SignalBox, bare: SignalBox, goal: Setting) {
+  require is_working(start.frame, goal.lever)
+  claim if is_bare_twin(bare, start) and has_no_way_to(bare, goal) { is_held_for_good(start, goal) }
+
+  if is_bare_twin(bare, start) and has_no_way_to(bare, goal) {
+    prove every passed: List<SignalBox> {
+      every end: SignalBox {
+        if is_any_path(start, passed, end) { not rules.may_throw(end, goal) }
+      }
+    } by {
+      copies_path(start, bare, passed, end)
+      prove every twin: SignalBox {
+        if is_bare_twin(twin, end) and rules.may_throw(end, goal) { rules.may_throw(twin, goal) }
+      } by {
+        throws_without_trains(end, twin, goal)
+      }
+    }
+  }
+}
