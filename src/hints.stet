@@ -77,10 +77,20 @@ spec fn moves_no_spare(frame: Frame, move: Move) -> Bool {
   if move is :lever(setting) { is_working(frame, setting.lever) } else { true }
 }
 
-// There's no way that leaves the spare levers alone.
-spec fn has_no_way_to(start: SignalBox, goal: Setting) -> Bool {
+spec fn leave_spares_alone(frame: Frame, moves: [Move]) -> Bool {
+  moves.all(move => moves_no_spare(frame, move))
+}
+
+// Every move that's allowed, but a spare's, is among these.
+spec fn has_every_move(box: SignalBox, moves: [Move]) -> Bool {
+  every move: Move {
+    if is_allowed(box, move) and moves_no_spare(box.frame, move) { moves.has(move) }
+  }
+}
+
+spec fn has_no_way_without_spares(start: SignalBox, goal: Setting) -> Bool {
   every moves: List<Move> {
-    if moves.all(move => moves_no_spare(start.frame, move)) { not is_way_to(start, moves, goal) }
+    if leave_spares_alone(start.frame, moves) { not is_way_to(start, moves, goal) }
   }
 }
 
@@ -122,10 +132,10 @@ pub fn find(box: SignalBox, goal: Setting, max_tries: Int = brief) -> Hint {
       :out_of_moves if strategy is :exhaustive => {
         // A trainee can remove trains, though a search can't, so that has to be no help either.
         bare = start.without_trains()
-        proof trains_are_no_help(box, start, goal)
+        proof trains_and_spares_are_no_help(box, start, goal)
 
         // Whatever a trainee does with the working levers can be done in the bare box too.
-        proof trains_are_no_help(box, bare, goal)
+        proof trains_and_spares_are_no_help(box, bare, goal)
         is_bare = box.trains.is_empty() and box.spent.is_empty()
         is_hopeless = is_bare or search(bare, goal, :exhaustive, max_tries) is :out_of_moves
         return if is_hopeless { :impossible } else { :not_found }
@@ -196,7 +206,9 @@ fn comes_first(a: Node, b: Node) -> Bool { a.rank < b.rank }
 
 fn search(start: SignalBox, goal: Setting, strategy: Strategy, max_tries: Int) -> Outcome {
   claim if result is :found(moves) { is_way_to(start, moves, goal) }
-  claim if result is :out_of_moves and strategy is :exhaustive { has_no_way_to(start, goal) }
+  claim if result is :out_of_moves and strategy is :exhaustive {
+    has_no_way_without_spares(start, goal)
+  }
 
   proof maps_go_by_entries()
   if start.lever_refusal(goal) is none { return :found([]) }
@@ -253,18 +265,13 @@ data Step { reached: List<(Move, SignalBox)>, tries: Int }
 fn take_step(from: SignalBox, goal: Setting, strategy: Strategy) -> Step {
   claim every (move, box) in result.reached { is_legal_step(from, move, box) }
 
-  claim if strategy is :exhaustive { has_every_move(from, result.reached) }
+  claim if strategy is :exhaustive { has_every_move(from, result.reached.map(step => step.0)) }
 
   var wanted = Set.of([Move.lever(goal)])
   if strategy is :exhaustive { wanted.extend(every_move(from)) }
   var reached = List<(Move, SignalBox)>(), tries = 0
   while tries < wanted.size {
-    invariant if strategy is :exhaustive {
-      every move: Move {
-        if is_allowed(from, move) and moves_no_spare(from.frame, move) { wanted.has(move) }
-      }
-    }
-
+    invariant if strategy is :exhaustive { has_every_move(from, wanted.keys()) }
     invariant every at in 0..tries {
       if is_allowed(from, wanted.key_at(at)) {
         any (made, _) in reached { made == wanted.key_at(at) }
@@ -350,9 +357,7 @@ fn throw_over(box: SignalBox, lever: Lever) -> Move {
 }
 
 fn every_move(box: SignalBox) -> List<Move> {
-  claim every move: Move {
-    if is_allowed(box, move) and moves_no_spare(box.frame, move) { result.has(move) }
-  }
+  claim has_every_move(box, result)
 
   box.working.map(lever => throw_over(box, lever))
     + box.trains.map((name, _) => Move.advance(name))

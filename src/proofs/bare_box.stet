@@ -15,7 +15,7 @@ spec fn is_bare_twin(bare: SignalBox, box: SignalBox) -> Bool {
 }
 
 // Trains only ever get in a lever's way, and no lock looks at a spare.
-proof fn throws_without_trains(box: SignalBox, bare: SignalBox, move: Setting) {
+proof fn throws_in_bare_box(box: SignalBox, bare: SignalBox, move: Setting) {
   require is_bare_twin(bare, box)
     and rules.may_throw(box, move)
     and is_working(box.frame, move.lever)
@@ -44,7 +44,7 @@ spec fn can_copy_levers(bare: SignalBox, count: Int, end: SignalBox) -> Bool {
   any moves: List<Move> {
     any twin: SignalBox {
       moves.size <= count
-        and moves.all(move => moves_no_spare(bare.frame, move))
+        and leave_spares_alone(bare.frame, moves)
         and is_legal_path(bare, moves, twin)
         and is_bare_twin(twin, end)
     }
@@ -60,7 +60,7 @@ proof fn copies_move(
   end: SignalBox,
 ) {
   require is_legal_path(bare, moves, twin) and is_bare_twin(twin, before)
-  require moves.all(move => moves_no_spare(bare.frame, move))
+  require leave_spares_alone(bare.frame, moves)
   require rules.is_any_move(before, end) and moves.size < count <= Size.max_items()
   claim can_copy_levers(bare, count, end)
 
@@ -71,7 +71,7 @@ proof fn copies_move(
       can_copy_levers(bare, count, end)
     }
   } by {
-    throws_without_trains(before, twin, move)
+    throws_in_bare_box(before, twin, move)
     next = signal_box.with_levers_of(twin, end.with_spares_normal())
     prove is_legal_step(twin, :lever(move), next)
     prove is_legal_path(bare, moves + [Move.lever(move)], next)
@@ -88,7 +88,7 @@ proof fn copies_path(start: SignalBox, bare: SignalBox, passed: [SignalBox], end
     prove every moves: List<Move> {
       every twin: SignalBox {
         if moves.size < passed.size
-            and moves.all(move => moves_no_spare(bare.frame, move))
+            and leave_spares_alone(bare.frame, moves)
             and is_legal_path(bare, moves, twin)
             and is_bare_twin(twin, before) {
           can_copy_levers(bare, passed.size, end)
@@ -104,11 +104,13 @@ proof fn copies_path(start: SignalBox, bare: SignalBox, passed: [SignalBox], end
 
 // A lever that can't be freed in an empty box can't be freed whatever is done with trains and
 // spares.
-proof fn trains_are_no_help(start: SignalBox, bare: SignalBox, goal: Setting) {
+proof fn trains_and_spares_are_no_help(start: SignalBox, bare: SignalBox, goal: Setting) {
   require is_working(start.frame, goal.lever)
-  claim if is_bare_twin(bare, start) and has_no_way_to(bare, goal) { is_held_for_good(start, goal) }
+  claim if is_bare_twin(bare, start) and has_no_way_without_spares(bare, goal) {
+    is_held_for_good(start, goal)
+  }
 
-  if is_bare_twin(bare, start) and has_no_way_to(bare, goal) {
+  if is_bare_twin(bare, start) and has_no_way_without_spares(bare, goal) {
     prove every passed: List<SignalBox> {
       every end: SignalBox {
         if is_any_path(start, passed, end) { not rules.may_throw(end, goal) }
@@ -118,7 +120,7 @@ proof fn trains_are_no_help(start: SignalBox, bare: SignalBox, goal: Setting) {
       prove every twin: SignalBox {
         if is_bare_twin(twin, end) and rules.may_throw(end, goal) { rules.may_throw(twin, goal) }
       } by {
-        throws_without_trains(end, twin, goal)
+        throws_in_bare_box(end, twin, goal)
       }
     }
   }

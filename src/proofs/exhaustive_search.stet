@@ -72,21 +72,12 @@ proof fn adds_state(
   }
 }
 
-// Each move that's allowed, but a spare's, is among those that were made.
-spec fn has_every_move(from: SignalBox, reached: [(Move, SignalBox)]) -> Bool {
-  every move: Move {
-    if is_allowed(from, move) and moves_no_spare(from.frame, move) {
-      any (made, _) in reached { made == move }
-    }
-  }
-}
-
 proof fn explores(seen: Set<StateKey>, from: SignalBox, reached: [(Move, SignalBox)]) {
   require every (move, box) in reached { is_legal_step(from, move, box) and is_seen(seen, box) }
   claim every twin: SignalBox {
     every move: Move {
       every after: SignalBox {
-        if has_every_move(from, reached)
+        if has_every_move(from, reached.map(step => step.0))
             and is_alike(from, twin)
             and moves_no_spare(from.frame, move)
             and is_legal_step(twin, move, after) {
@@ -109,7 +100,7 @@ proof fn explores(seen: Set<StateKey>, from: SignalBox, reached: [(Move, SignalB
 
 proof fn stays_among_seen(start: SignalBox, goal: Setting, seen: Set<StateKey>, moves: [Move]) {
   require is_seen(seen, start) and is_accounted_for(start, goal, seen, [], none)
-  require moves.all(move => moves_no_spare(start.frame, move))
+  require leave_spares_alone(start.frame, moves)
   claim every end: SignalBox {
     if is_legal_path(start, moves, end) { is_seen(seen, end) }
   }
@@ -119,12 +110,12 @@ proof fn stays_among_seen(start: SignalBox, goal: Setting, seen: Set<StateKey>, 
 
 proof fn no_way_out(start: SignalBox, goal: Setting, seen: Set<StateKey>) {
   claim if is_seen(seen, start) and is_accounted_for(start, goal, seen, [], none) {
-    has_no_way_to(start, goal)
+    has_no_way_without_spares(start, goal)
   }
 
   if is_seen(seen, start) and is_accounted_for(start, goal, seen, [], none) {
     prove every moves: List<Move> {
-      if moves.all(move => moves_no_spare(start.frame, move)) { not is_way_to(start, moves, goal) }
+      if leave_spares_alone(start.frame, moves) { not is_way_to(start, moves, goal) }
     } by {
       stays_among_seen(start, goal, seen, moves)
     }
