@@ -39,7 +39,7 @@ proof fn throws_in_bare_box(box: SignalBox, bare: SignalBox, move: Setting) {
   }
 }
 
-// At most `count` legal moves bring an empty box's working levers to stand as they do at the end.
+// At most `count` legal moves bring a bare box's working levers to stand as they do at the end.
 spec fn can_copy_levers(bare: SignalBox, count: Int, end: SignalBox) -> Bool {
   any moves: List<Move> {
     any twin: SignalBox {
@@ -102,15 +102,14 @@ proof fn copies_path(start: SignalBox, bare: SignalBox, passed: [SignalBox], end
   }
 }
 
-// A lever that can't be freed in an empty box can't be freed whatever is done with trains and
-// spares.
-proof fn trains_and_spares_are_no_help(start: SignalBox, bare: SignalBox, goal: Setting) {
+// A lever that can't be freed in a bare box can't be freed whatever is done with trains and spares.
+proof fn trains_and_spares_are_no_help(start: SignalBox, goal: Setting) {
   require is_working(start.frame, goal.lever)
-  claim if is_bare_twin(bare, start) and has_no_way_without_spares(bare, goal) {
-    is_held_for_good(start, goal)
-  }
-
-  if is_bare_twin(bare, start) and has_no_way_without_spares(bare, goal) {
+  claim every bare: SignalBox {
+    if is_bare_twin(bare, start) and has_no_way_without_spares(bare, goal) {
+      is_held_for_good(start, goal)
+    }
+  } by {
     prove every passed: List<SignalBox> {
       every end: SignalBox {
         if is_any_path(start, passed, end) { not rules.may_throw(end, goal) }
