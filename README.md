@@ -180,9 +180,7 @@ Of routes:
 - In a frame with no routes, no section is ever held and no train puts a signal back to danger.
 
 Of suggestions:
-- A suggestion is legal at every step, and frees the lever. The search is proved to find only such
-  ways, but it works with every spare lever normal. That they're still good as the spares really stand
-  is checked on every call, by playing them on a copy of the box.
+- A suggestion is legal at every step, and frees the lever, however the spare levers stand.
 - A suggestion's steps only pull, replace, advance and turn, so none is a `remove`.
 - No suggestion of up to 100 moves has a needless one: with any one move left out, the rest aren't
   legal or don't free the lever.

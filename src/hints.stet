@@ -1,12 +1,13 @@
 // Searches briefly for moves that would free a lever.
-part proofs/alike_states, proofs/bare_box, proofs/exhaustive_search
+part proofs/alike_states, proofs/bare_box, proofs/exhaustive_search, proofs/spares
 
 import ./frame { Frame, is_working }
 import ./locks { Lever, Levers, Setting, has_hold_of, is_broken, names }
+import ./routes { ahead }
 import ./rules
 import ./signal_box { LeverRefusal, SignalBox, TrainRefusal, routes_agree }
-import ./track { Signal }
-import ./trains { Train, occupant }
+import ./track { Signal, Spent, rails_join, shows_off, works_points }
+import ./trains { Heading, Train, Trains, occupant }
 
 // The moves that a search may make. Placing a train never frees a lever, and removing one isn't
 // real working.
@@ -131,6 +132,7 @@ pub fn find(box: SignalBox, goal: Setting, max_tries: Int = brief) -> Hint {
 
 // Stops at the first way that's found, or once the exhaustive search has shown that there's none.
 fn try_each_strategy(box: SignalBox, goal: Setting, max_tries: Int) -> Outcome {
+  proved require is_working(box.frame, goal.lever)
   claim if result is :found(moves) { is_way_to(box, moves, goal) }
   claim if result is :out_of_moves { has_no_way_without_spares(box.with_spares_normal(), goal) }
 
@@ -139,7 +141,7 @@ fn try_each_strategy(box: SignalBox, goal: Setting, max_tries: Int) -> Outcome {
   for strategy in Strategy.all {
     match search(start, goal, strategy, max_tries) {
       :found(moves) => {
-        if not frees(box, moves, goal) { panic("a search only makes moves that the box allows") }
+        proof ways_ignore_spares(start, box, moves, goal)
         return :found(moves)
       }
       :out_of_moves if strategy is :exhaustive => return :out_of_moves
@@ -221,10 +223,20 @@ type Outcome = found(List<Move>) | out_of_moves | out_of_tries
 // ties go to the state that was reached first.
 data Node { box: SignalBox, path: List<Move>, rank: (Int, Int) }
 
+// The node's path leads to its state. It moves no spare, so long as the goal isn't a spare's move.
+spec fn is_reached(start: SignalBox, goal: Setting, node: Node) -> Bool {
+  is_legal_path(start, node.path, node.box)
+    and (not is_working(start.frame, goal.lever) or leave_spares_alone(start.frame, node.path))
+}
+
 fn comes_first(a: Node, b: Node) -> Bool { a.rank < b.rank }
 
 fn search(start: SignalBox, goal: Setting, strategy: Strategy, max_tries: Int) -> Outcome {
   claim if result is :found(moves) { is_way_to(start, moves, goal) }
+  claim if result is :found(moves) and is_working(start.frame, goal.lever) {
+    leave_spares_alone(start.frame, moves)
+  }
+
   claim if result is :out_of_moves and strategy is :exhaustive {
     has_no_way_without_spares(start, goal)
   }
@@ -240,7 +252,7 @@ fn search(start: SignalBox, goal: Setting, strategy: Strategy, max_tries: Int) -
       is_accounted_for(start, goal, seen, waiting.items(), none)
     }
 
-    invariant every each in waiting.items() { is_legal_path(start, each.path, each.box) }
+    invariant every each in waiting.items() { is_reached(start, goal, each) }
 
     if tries >= max_tries { return :out_of_tries }
     step = take_step(node.box, goal, strategy)
@@ -255,7 +267,7 @@ fn search(start: SignalBox, goal: Setting, strategy: Strategy, max_tries: Int) -
         is_accounted_for(start, goal, seen, waiting.items(), node.box)
       }
 
-      invariant every each in waiting.items() { is_legal_path(start, each.path, each.box) }
+      invariant every each in waiting.items() { is_reached(start, goal, each) }
 
       spec (added, had_seen, had_nodes) = (box, seen, waiting.items())
       prove identical(added.frame, start.frame)
@@ -283,6 +295,9 @@ data Step { reached: List<(Move, SignalBox)>, tries: Int }
 // Tries the goal, then whatever would lift its refusal, then whatever would lift theirs, and so on.
 fn take_step(from: SignalBox, goal: Setting, strategy: Strategy) -> Step {
   claim every (move, box) in result.reached { is_legal_step(from, move, box) }
+  claim if is_working(from.frame, goal.lever) {
+    every (move, _) in result.reached { moves_no_spare(from.frame, move) }
+  }
 
   claim if strategy is :exhaustive { has_every_move(from, result.reached.map(step => step.0)) }
 
@@ -290,6 +305,10 @@ fn take_step(from: SignalBox, goal: Setting, strategy: Strategy) -> Step {
   if strategy is :exhaustive { wanted.extend(every_move(from)) }
   var reached = List<(Move, SignalBox)>(), tries = 0
   while tries < wanted.size {
+    invariant if is_working(from.frame, goal.lever) {
+      leave_spares_alone(from.frame, wanted.keys())
+    }
+
     invariant if strategy is :exhaustive { has_every_move(from, wanted.keys()) }
     invariant every at in 0..tries {
       if is_allowed(from, wanted.key_at(at)) {
@@ -302,7 +321,7 @@ fn take_step(from: SignalBox, goal: Setting, strategy: Strategy) -> Step {
     var box = copy from
     make(edit box, move) catch refusal {
       wanted.extend(match (move, refusal) {
-        (:lever(setting), LeverRefusal(why)) => lever_remedies(from, setting.lever, why)
+        (:lever(setting), LeverRefusal(why)) => lever_remedies(from, setting, why)
         (:advance(name), TrainRefusal(why)) | (:turn(name), TrainRefusal(why)) =>
           train_remedies(from, name, why, strategy)
         else => panic("a lever is refused as a lever, and a train as a train")
@@ -317,7 +336,9 @@ fn take_step(from: SignalBox, goal: Setting, strategy: Strategy) -> Step {
   Step { reached, tries }
 }
 
-fn lever_remedies(box: SignalBox, lever: Lever, refusal: LeverRefusal) -> List<Move> {
+fn lever_remedies(box: SignalBox, refused: Setting, refusal: LeverRefusal) -> List<Move> {
+  claim if rules.explains_lever(box, refused, refusal) { leave_spares_alone(box.frame, result) }
+
   :held(holding, on_points, over_points) = refusal else return []
   var moves = (on_points + over_points.map(hold => hold.train)).map(name => Move.advance(name))
   for lock in holding {
@@ -327,7 +348,7 @@ fn lever_remedies(box: SignalBox, lever: Lever, refusal: LeverRefusal) -> List<M
     }
 
     for other in lock.levers() {
-      if other != lever { moves.push(throw_over(box, other)) }
+      if other != refused.lever { moves.push(throw_over(box, other)) }
     }
   }
 
@@ -340,6 +361,11 @@ fn train_remedies(
   refusal: TrainRefusal,
   strategy: Strategy,
 ) -> List<Move> {
+  claim if rules.explains_advance(box, name, refusal)
+      or rules.explains_turn_or_remove(box, name, refusal) {
+    leave_spares_alone(box.frame, result)
+  }
+
   onward: List<Move> = match refusal {
     // A spent signal's lever is replaced, and is then in the way again until it's pulled.
     :signals_at_danger(levers) => levers.map(lever => throw_over(box, lever))
@@ -376,7 +402,7 @@ fn throw_over(box: SignalBox, lever: Lever) -> Move {
 }
 
 fn every_move(box: SignalBox) -> List<Move> {
-  claim has_every_move(box, result)
+  claim has_every_move(box, result) and leave_spares_alone(box.frame, result)
 
   box.working.map(lever => throw_over(box, lever))
     + box.trains.map((name, _) => Move.advance(name))

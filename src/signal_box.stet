@@ -23,6 +23,7 @@ pub type SignalBox {
 }
   claim joins_both_ways(@frame.track)
   claim every lever: Lever { @working.has(lever) == is_working(@frame, lever) }
+  claim every lever in @levers.reversed { @frame.labels.has(lever) }
   // No order of moves ends with a lock broken.
   claim every lock in @frame.locks { not is_broken(lock, @levers) }
   // No two trains are ever in one section.

@@ -21,22 +21,7 @@ proof fn throws_in_bare_box(box: SignalBox, bare: SignalBox, move: Setting) {
     and is_working(box.frame, move.lever)
   claim rules.may_throw(bare, move)
 
-  prove every lock in box.frame.locks { not rules.really_holds(bare, lock, move.lever) } by {
-    prove every lever: Lever {
-      if names(lock, lever) { is_working(box.frame, lever) }
-    }
-
-    prove not has_hold_of(lock, move.lever, bare.levers, bare.trains)
-    prove every next: Levers {
-      if rules.differ_only_in(box.levers, next, move.lever) and not is_broken(lock, next) {
-        not rules.really_holds(bare, lock, move.lever)
-      }
-    } by {
-      bare_next = next.only(box.working)
-      prove rules.differ_only_in(bare.levers, bare_next, move.lever)
-      prove not is_broken(lock, bare_next)
-    }
-  }
+  throws_ignore_spares(box, box.with_spares_normal(), move)
 }
 
 // At most `count` legal moves bring a bare box's working levers to stand as they do at the end.
@@ -72,7 +57,7 @@ proof fn copies_move(
     }
   } by {
     throws_in_bare_box(before, twin, move)
-    next = signal_box.with_levers_of(twin, end.with_spares_normal())
+    next = signal_box.with_levers(twin, end.with_spares_normal().levers)
     prove is_legal_step(twin, :lever(move), next)
     prove is_legal_path(bare, moves + [Move.lever(move)], next)
   }

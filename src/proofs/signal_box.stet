@@ -87,9 +87,13 @@ proof fn one_fewer_to_visit(all: [Text], before: Set<Text>, after: Set<Text>, ad
   claim all.count(section => not after.has(section)) < all.count(section => not before.has(section))
 }
 
-// A box that has no trains may have the levers of any other on its frame.
-pub spec fn with_levers_of(bare: SignalBox, other: SignalBox) -> SignalBox {
-  require bare.trains.is_empty() and identical(bare.frame, other.frame)
+// Only this module can make a box, so a proof elsewhere asks here for one with other levers.
+pub spec fn with_levers(box: SignalBox, levers: Levers) -> SignalBox {
+  require every lever in levers.reversed { box.frame.labels.has(lever) }
+  require every lock in box.frame.locks { not is_broken(lock, levers) }
+  require every name, route in box.routes {
+    rules.is_route(box.frame.track, levers, box.trains[name], ahead(route))
+  }
 
-  SignalBox { ..bare, levers: other.levers }
+  SignalBox { ..box, levers }
 }
