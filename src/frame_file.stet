@@ -15,9 +15,7 @@ pub data BadFrame { mistakes: List<LineMistake> }
 pub fn parse(text: Str) -> Frame {
   claim if succeeds { joins_both_ways(result.track) }
 
-  var frame = Frame {}, mistakes = List<LineMistake>()
-  var section_lines = List<Int>()  // The line that first names each section.
-  var disputed = List<Join>(), disputed_lines = List<Int>()
+  var frame = Frame {}, disputed = List<Join>(), mistakes = List<LineMistake>()
   plain = with_plain_breaks(text).into_text() else panic("a line break is a whole character")
   for index, line in plain.lines() {
     invariant if mistakes.is_empty() { accounts_agree(frame.track, disputed) }
@@ -27,19 +25,16 @@ pub fn parse(text: Str) -> Frame {
     read_statement(edit frame, edit disputed, edit words, index + 1) catch mistake {
       mistakes.push(LineMistake { line: index + 1, message: mistake.message })
     }
-
-    section_lines.grow_to(frame.track.sections.size, index + 1)
-    disputed_lines.grow_to(disputed.size, index + 1)
   }
 
   // A line with a mistake may have been meant to settle a disputed join.
   if mistakes.is_empty() {
-    mistakes = unsettled_joins(frame.track, disputed, disputed_lines)
+    mistakes = unsettled_joins(frame.track, disputed)
     mistakes.dedup_by(mistake => mistake.line)
   }
 
   // A line with a mistake leaves loose ends, which would only distract from it.
-  if mistakes.is_empty() { mistakes = loose_ends(frame.track, section_lines) }
+  if mistakes.is_empty() { mistakes = loose_ends(frame.track) }
   if not mistakes.is_empty() { fail BadFrame { mistakes } }
   frame
 }
@@ -51,10 +46,13 @@ fn read_statement(edit frame: Frame, edit disputed: List<Join>, edit words: Word
 
   if words.eat("lever") { return read_lever(edit frame, edit words) }
   if words.eat("track") {
-    return read_track(edit frame.track, edit disputed, edit words)
+    return read_track(edit frame.track, edit disputed, edit words, line)
   }
 
-  if words.eat("points") { return read_points(edit frame, edit disputed, edit words) }
+  if words.eat("points") {
+    return read_points(edit frame, edit disputed, edit words, line)
+  }
+
   if words.eat("signal") { return read_signal(edit frame, edit words) }
   if words.eat("route") { return read_route(edit frame.track, edit words) }
   rules = if words.eat("train") {

@@ -73,7 +73,7 @@ test "a lever has to exist, and have somewhere to go" {
 fn junction() -> SignalBox {
   points = Points { lever: 2, normal: "main", reversed: "siding" }
   track = Track {
-    sections: Set.of<Text>(["stem", "main", "siding"]),
+    sections: Map.of_pairs<Text, Int>([("stem", 4), ("main", 4), ("siding", 4)]),
     up_ends: Map.of_pairs<Text, End>([("main", :plain("stem")), ("siding", :plain("stem"))]),
     down_ends: Map.of_pairs<Text, End>([("stem", :points(points)), ("main", :outside)]),
     signals: [

@@ -21,7 +21,8 @@ fn Signal.is_off(self, levers: Levers, spent: Spent) -> Bool {
 }
 
 pub data Track {
-  sections: Set<Text> = Set(),
+  // Each section, with the line of the frame's file that first names it.
+  sections: Map<Text, Int> = Map(),
   // An end that isn't listed has buffers.
   up_ends: Map<Text, End> = Map(),
   down_ends: Map<Text, End> = Map(),
@@ -42,9 +43,9 @@ pub fn Track.end(self, section: Str, heading: Heading) -> End {
 
 pub data EndInUse {}
 
-// Says what's at one end of a section, which is added if it's new. Both halves of a crossover name
-// the same stretch of track, so an end may be given again if the two accounts agree.
-pub fn Track.set_end(edit self, section: Str, heading: Heading, take end: End) {
+// Says what's at one end of a section, which is added with this line if it's new. Both halves of a
+// crossover name the same stretch of track, so an end may be given again if the two accounts agree.
+pub fn Track.set_end(edit self, section: Str, heading: Heading, take end: End, line: Int) {
   // What an end leads to is only ever added to.
   claim every from: Text {
     every way: Heading {
@@ -56,7 +57,7 @@ pub fn Track.set_end(edit self, section: Str, heading: Heading, take end: End) {
     }
   }
 
-  @sections.add(section)
+  _ = @sections.get_or_insert(section, line)
   edit ends = if heading is :up { @up_ends } else { @down_ends }
   if ends.get(section) is some(earlier) {
     if earlier.includes(end) { return }

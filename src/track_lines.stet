@@ -5,7 +5,7 @@ const reserved_words: List<Text> = ["to", "or", "outside", "buffers"]
 
 // A line's word that one end of `section` leads to `next`. It's disputed if that end already leads
 // somewhere else, and settled if a later line puts points there that lead to both.
-data Join { section: Text, heading: Heading, next: Text }
+data Join { section: Text, heading: Heading, next: Text, line: Int }
 
 // Some line has said that this end of one section leads to the other.
 spec fn is_said(track: Track, disputed: [Join], from: Str, heading: Heading, to: Str) -> Bool {
@@ -24,14 +24,14 @@ spec fn accounts_agree(track: Track, disputed: [Join]) -> Bool {
 }
 
 // track outside to approach to platform to buffers
-fn read_track(edit track: Track, edit disputed: List<Join>, edit words: Words) {
+fn read_track(edit track: Track, edit disputed: List<Join>, edit words: Words, line: Int) {
   claim if succeeds and accounts_agree(old track, old disputed) { accounts_agree(track, disputed) }
 
   up_edge = read_edge(edit words)
   if up_edge is not none { words.keyword("to") }
   var section = read_section(edit words)
   if up_edge is some(edge) {
-    set_end(edit track, section, :up, edge)
+    set_end(edit track, section, :up, edge, line)
     if words.is_empty() { return }
   }
 
@@ -41,12 +41,12 @@ fn read_track(edit track: Track, edit disputed: List<Join>, edit words: Words) {
     words.keyword("to")
     if read_edge(edit words) is some(edge) {
       words.end()
-      return set_end(edit track, section, :down, edge)
+      return set_end(edit track, section, :down, edge, line)
     }
 
     next = read_section(edit words)
-    add_join(edit track, edit disputed, Join { section, heading: :down, next })
-    add_join(edit track, edit disputed, Join { section: next, heading: :up, next: section })
+    add_join(edit track, edit disputed, Join { section, heading: :down, next, line })
+    add_join(edit track, edit disputed, Join { section: next, heading: :up, next: section, line })
     if words.is_empty() { return }
     section = next
   }
@@ -58,7 +58,7 @@ fn read_edge(edit words: Words) -> End? {
 
 // points 2 west to main or loop
 // points 5 main or loop to east
-fn read_points(edit frame: Frame, edit disputed: List<Join>, edit words: Words) {
+fn read_points(edit frame: Frame, edit disputed: List<Join>, edit words: Words, line: Int) {
   claim if succeeds and accounts_agree(old frame.track, old disputed) {
     accounts_agree(frame.track, disputed)
   }
@@ -78,10 +78,10 @@ fn read_points(edit frame: Frame, edit disputed: List<Join>, edit words: Words) 
     fail Mistake { message: "these points lead to {normal} both ways" }
   }
 
-  set_end(edit frame.track, toe, facing, :points(Points { lever, normal, reversed }))
+  set_end(edit frame.track, toe, facing, :points(Points { lever, normal, reversed }), line)
   heading = facing.opposite()
-  add_join(edit frame.track, edit disputed, Join { section: normal, heading, next: toe })
-  add_join(edit frame.track, edit disputed, Join { section: reversed, heading, next: toe })
+  add_join(edit frame.track, edit disputed, Join { section: normal, heading, next: toe, line })
+  add_join(edit frame.track, edit disputed, Join { section: reversed, heading, next: toe, line })
 }
 
 // signal 1 stops down trains at approach
@@ -132,8 +132,8 @@ fn end_in_use(section: Str, heading: Heading) -> Text {
   "the {heading.name} end of {section} already leads somewhere else"
 }
 
-fn set_end(edit track: Track, section: Str, heading: Heading, take end: End) {
-  track.set_end(section, heading, end) catch _ {
+fn set_end(edit track: Track, section: Str, heading: Heading, take end: End, line: Int) {
+  track.set_end(section, heading, end, line) catch _ {
     fail Mistake { message: end_in_use(section, heading) }
   }
 }
@@ -155,32 +155,34 @@ fn add_join(edit track: Track, edit disputed: List<Join>, join: Join) {
     fail Mistake { message: "{join.section} can't lead to itself" }
   }
 
-  track.set_end(join.section, join.heading, :plain(join.next)) catch _ { disputed.push(join) }
+  track.set_end(join.section, join.heading, :plain(join.next), join.line) catch _ {
+    disputed.push(join)
+  }
 }
 
-fn unsettled_joins(track: Track, disputed: [Join], lines: [Int]) -> List<LineMistake> {
+fn unsettled_joins(track: Track, disputed: [Join]) -> List<LineMistake> {
   claim result.is_empty()
     == every join in disputed { leads_to(track, join.section, join.heading, join.next) }
 
   var mistakes = List<LineMistake>()
-  for index, join in disputed {
+  for join in disputed {
     if track.end(join.section, join.heading).includes(:plain(join.next)) { continue }
     message = end_in_use(join.section, join.heading)
-    mistakes.push(LineMistake { line: lines[index], message })
+    mistakes.push(LineMistake { line: join.line, message })
   }
 
   mistakes
 }
 
 // Every end has to be accounted for, so that a misspelled section isn't taken for a new siding.
-fn loose_ends(track: Track, section_lines: [Int]) -> List<LineMistake> {
+fn loose_ends(track: Track) -> List<LineMistake> {
   var mistakes = List<LineMistake>()
-  for index, section in track.sections.keys() {
+  for section, line in track.sections {
     for heading in Heading.all {
       if track.has_end(section, heading) { continue }
       message =
         "the {heading.name} end of {section} needs track, points, \"buffers\" or \"outside\""
-      mistakes.push(LineMistake { line: section_lines[index], message })
+      mistakes.push(LineMistake { line, message })
     }
   }
 
