@@ -57,7 +57,7 @@ fn read_statement(edit frame: Frame, edit disputed: List<Join>, edit words: Word
   if words.eat("route") { return read_route(edit frame.track, edit words) }
   rules = if words.eat("train") {
     read_train_rules(frame, edit words)
-  } else if words.is_at_number() {
+  } else if words.next_starts_with_digit() {
     read_rules(frame, edit words)
   } else {
     fail words.unexpected("lever, track, points, signal, route, train or a lever's number")
@@ -83,7 +83,7 @@ fn read_lever(edit frame: Frame, edit words: Words) {
 fn reads_like_lock(take label: Words) -> Bool {
   var has_verb = false
   while not label.is_empty() {
-    if has_verb and label.is_at_digits() { return true }
+    if has_verb and label.next_is_all_digits() { return true }
     if label.eat("released") {
       if label.eat("by") { has_verb = true }
     } else if label.eat("locks") or label.eat("holds") {
@@ -148,7 +148,7 @@ fn read_levers(frame: Frame, edit words: Words) -> LeverList {
       has_and = true
     } else if words.eat("or") {
       has_or = true
-    } else if not words.is_at_number() {
+    } else if not words.next_starts_with_digit() {
       break
     } else if has_or {
       has_and = true  // "2, 3 or 4" is one choice, but "2 or 3, 4" is a choice and then 4.
@@ -180,7 +180,7 @@ fn read_held(frame: Frame, edit words: Words) -> List<(Lever, Position?)> {
     }
 
     held.push((lever, position))
-    if not (words.eat("and") or words.is_at_number()) { return held }
+    if not (words.eat("and") or words.next_starts_with_digit()) { return held }
   }
 }
 
@@ -196,7 +196,7 @@ fn read_conditions(frame: Frame, edit words: Words) -> List<Setting> {
     lever = read_known_lever(frame, edit words)
     position = read_position(edit words) else fail words.unexpected("\"normal\" or \"reversed\"")
     conditions.push(Setting { lever, position })
-    if not (words.eat("and") or words.is_at_number()) { return conditions }
+    if not (words.eat("and") or words.next_starts_with_digit()) { return conditions }
   }
 }
 

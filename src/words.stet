@@ -5,7 +5,9 @@ import ./trains { Heading }
 // What's wrong with a line, in words for whoever wrote it.
 pub data Mistake { message: Text }
 
-// The part of a line that's still to be read. Spaces and commas separate words.
+// The part of a line that's still to be read. Spaces and commas separate words. A comma matters in
+// just one place, before a train's name, so `is_after_comma` says whether one came between the last
+// word that was read and the next.
 pub type Words { rest: Str, pub readonly is_after_comma: Bool = false }
 
 const separators = ascii_set(" \t,")
@@ -57,10 +59,13 @@ pub fn Words.end(self) {
   if not @is_empty() { fail @unexpected("nothing more") }
 }
 
-pub fn Words.is_at_number(self) -> Bool { @rest.get(0) is some('0'..='9') }
+// A word such as "2a" was meant for a lever's number, so it's read as one and the mistake says so.
+pub fn Words.next_starts_with_digit(self) -> Bool { @rest.get(0) is some('0'..='9') }
 
-// Says whether the whole of the next word is digits, however many.
-pub fn Words.is_at_digits(self) -> Bool { @is_at_number() and @peek().bytes.all(c => c.is_digit()) }
+// The number may be 0, or too large for a lever's.
+pub fn Words.next_is_all_digits(self) -> Bool {
+  @next_starts_with_digit() and @peek().bytes.all(c => c.is_digit())
+}
 
 pub fn Words.lever(edit self) -> Lever {
   number = @peek().parse_digits(10) else fail @unexpected("a lever's number")
