@@ -76,11 +76,26 @@ pub fn Practice.answer(edit self, command: Command) -> List<Text> {
 
   match command {
     :lever(move) => @move_lever(move)
-    :place(name, train) => @move_train("place", name, (edit box) => box.place(name, train))
-    :advance(name) => @advance_train(name)
-    :run(name) => @run_train(name)
-    :turn(name) => @move_train("turn", name, (edit box) => box.turn(name))
-    :remove(name) => @remove_train(name)
+    :place(name, train) => @move_train("place", name, (edit box) => {
+      box.place(name, train)
+      [wording.train_state(box, name)]
+    })
+    :advance(name) => @move_train("advance", name, (edit box) => {
+      spent = box.advance(name)
+      wording.advance_lines(box, name, spent)
+    })
+    :run(name) => @move_train("run", name, (edit box) => {
+      journey = box.run(name)
+      wording.journey_lines(box, name, journey)
+    })
+    :turn(name) => @move_train("turn", name, (edit box) => {
+      box.turn(name)
+      [wording.train_state(box, name)]
+    })
+    :remove(name) => @move_train("remove", name, (edit box) => {
+      box.remove(name)
+      [wording.train_removed(name)]
+    })
     :show => wording.overview(@box)
     :help => commands.help.lines().map(line => "{line}")
   }
@@ -97,32 +112,15 @@ fn Practice.move_lever(edit self, move: Setting) -> List<Text> {
   [wording.lever_moved(@box.frame, move)]
 }
 
+// `move` makes the move and returns its answer, unless the box refuses it.
 fn Practice.move_train(
   edit self,
   verb: Str,
   name: Str,
-  move: fn(edit SignalBox) fails TrainRefusal,
+  move: fn(edit SignalBox) -> List<Text> fails TrainRefusal,
 ) -> List<Text> {
-  move(edit @box) catch refusal { return @refuse_train(verb, name, refusal) }
-  [wording.train_state(@box, name)]
-}
-
-fn Practice.refuse_train(edit self, verb: Str, name: Str, refusal: TrainRefusal) -> List<Text> {
-  @has_refused = true
-  ["Can't {verb} {name}: {wording.train_reason(@box, refusal)}."]
-}
-
-fn Practice.advance_train(edit self, name: Str) -> List<Text> {
-  spent = @box.advance(name) catch refusal { return @refuse_train("advance", name, refusal) }
-  wording.advance_lines(@box, name, spent)
-}
-
-fn Practice.run_train(edit self, name: Str) -> List<Text> {
-  journey = @box.run(name) catch refusal { return @refuse_train("run", name, refusal) }
-  wording.journey_lines(@box, name, journey)
-}
-
-fn Practice.remove_train(edit self, name: Str) -> List<Text> {
-  @box.remove(name) catch refusal { return @refuse_train("remove", name, refusal) }
-  ["Removed {name}."]
+  move(edit @box) catch refusal {
+    @has_refused = true
+    [wording.train_refused(@box, verb, name, refusal)]
+  }
 }

@@ -119,8 +119,15 @@ pub fn journey_lines(box: SignalBox, name: Str, journey: Journey) -> List<Text> 
   lines
 }
 
+pub fn train_removed(name: Str) -> Text { "Removed {name}." }
+
+// `verb` is the word that the move is typed with.
+pub fn train_refused(box: SignalBox, verb: Str, name: Str, refusal: TrainRefusal) -> Text {
+  "Can't {verb} {name}: {train_reason(box, refusal)}."
+}
+
 // Says why the train can't move, or be placed.
-pub fn train_reason(box: SignalBox, refusal: TrainRefusal) -> Text {
+fn train_reason(box: SignalBox, refusal: TrainRefusal) -> Text {
   match refusal {
     :no_such_train => "there's no such train"
     :name_in_use => "there's already a train with that name"
