@@ -1,5 +1,5 @@
 // A signal box in use: how its levers stand, where its trains are, and which moves it allows.
-part proofs/signal_box
+part guarantees, proofs/signal_box
 
 import ./frame { Frame, is_working }
 import ./locks { Lever, Levers, Lock, Setting, is_broken, meets_conditions, stands }
@@ -190,16 +190,6 @@ pub fn SignalBox.move_lever(edit self, move: Setting) {
   @spent.retain(signal => signal.lever != move.lever)
 }
 
-// Whichever lever of a mutual lock was pulled first, the other one is refused.
-pub proof fn mutual_lock_works_both_ways(box: SignalBox, lock: Lock, pulled: Lever, other: Lever) {
-  require box.frame.locks.has(lock)
-  require lock.rule == :locks(pulled, other) or lock.rule == :locks(other, pulled)
-  require meets_conditions(lock, box.levers)
-  require every condition in lock.conditions { condition.lever != other }
-  require stands(box.levers, pulled, :reversed)
-  claim box.lever_refusal(Setting { lever: other, position: :reversed }) is not none
-}
-
 pub fn SignalBox.place(edit self, name: Str, train: Train) {
   claim succeeds == rules.may_place(old self, name, train)
   claim if succeeds { rules.has_placed(old self, self, name, train) }
@@ -332,50 +322,6 @@ pub fn SignalBox.run(edit self, name: Str) -> Journey {
     if not visited.add(train.section) { return Journey { heading, arrivals, end: :full_circle } }
     proof one_fewer_to_visit(entrances.keys(), had_visited, visited, train.section)
   }
-}
-
-// A train that has advanced and is then turned can only go back the way it came, and nothing but a
-// signal, or the route from that signal, can stop it.
-pub proof fn turned_train_goes_back(
-  name: Str,
-  start: SignalBox,
-  advanced: SignalBox,
-  turned: SignalBox,
-) {
-  require rules.has_advanced(start, advanced, name) and rules.has_turned(advanced, turned, name)
-  claim turned.trains.get(name) is some(train)
-    and rules.may_advance(turned, name)
-      == (rules.signals_allow(turned, train)
-        and (not rules.takes_route(turned, train) or rules.has_clear_route(turned, name, train)))
-
-  claim every back: SignalBox {
-    if rules.has_advanced(turned, back, name) {
-      rules.is_at(back, name, start.trains[name].section)
-    }
-  }
-}
-
-// A routed train can always advance, into the next section of its route, and keeps the rest.
-pub proof fn routed_train_goes_on(box: SignalBox, name: Str) {
-  require not rules.held_for(box, name).is_empty()
-  claim rules.may_advance(box, name)
-  claim every after: SignalBox {
-    if rules.has_advanced(box, after, name) {
-      rules.has_started_along(after, name, rules.held_for(box, name))
-    }
-  }
-
-  if box.trains.get(name) is some(train) and box.routes.get(name) is some(route) {
-    next = ahead(route)[0]
-    prove rules.may_enter(box, name, train, next)
-  }
-}
-
-// A train only takes a route while a signal is off, and leaves none of them off for the next train.
-pub proof fn one_pull_one_train(before: SignalBox, after: SignalBox, name: Str, train: Train) {
-  require before.trains.get(name) == train and rules.takes_route(before, train)
-  require rules.has_advanced(before, after, name)
-  claim rules.signals_allow(before, train) and not rules.signals_allow(after, train)
 }
 
 // Returns the route that the train takes as it enters its next section, or else the one that it
