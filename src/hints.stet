@@ -340,7 +340,7 @@ fn lever_remedies(box: SignalBox, refused: Setting, refusal: LeverRefusal) -> Li
   claim if rules.explains_lever(box, refused, refusal) { leave_spares_alone(box.frame, result) }
 
   :held(holding, on_points, over_points) = refusal else return []
-  var moves = (on_points + over_points.map(hold => hold.train)).map(name => Move.advance(name))
+  var moves = (on_points + over_points.map(held => held.train)).map(name => Move.advance(name))
   for lock in holding {
     if lock.rule is :train_holds(section, _, _) {
       name = occupant(box.trains, section) else panic("this lock only holds while a train is there")

@@ -4,7 +4,7 @@
 import ./frame { Frame }
 import ./locks { Lever, Levers, Lock, Setting, has_hold_of, is_broken, stands }
 import ./routes { ahead }
-import ./signal_box { Arrival, Hold, Journey, LeverRefusal, SignalBox, TrainRefusal }
+import ./signal_box { Arrival, HeldSection, Journey, LeverRefusal, SignalBox, TrainRefusal }
 import ./track {
   Signal, Track, are_against, are_at_danger, is_cleared, is_put_back, is_route_end, is_route_start,
   is_signalled, listed_end, rails_join, works_points,
@@ -41,8 +41,8 @@ pub spec fn stands_on_points(box: SignalBox, train: Train, lever: Lever) -> Bool
   works_points(box.frame.track, train.section, lever)
 }
 
-pub spec fn holds_points(box: SignalBox, hold: Hold, lever: Lever) -> Bool {
-  held_for(box, hold.train).has(hold.section) and works_points(box.frame.track, hold.section, lever)
+pub spec fn holds_points(box: SignalBox, held: HeldSection, lever: Lever) -> Bool {
+  held_for(box, held.train).has(held.section) and works_points(box.frame.track, held.section, lever)
 }
 
 // The lever has somewhere to go, and nothing holds it.
@@ -103,7 +103,7 @@ pub spec fn explains_lever(box: SignalBox, move: Setting, refusal: LeverRefusal)
       and (every name, train in box.trains {
         if stands_on_points(box, train, move.lever) { standing.has(name) }
       })
-      and every hold: Hold { routed.has(hold) == holds_points(box, hold, move.lever) }
+      and every held: HeldSection { routed.has(held) == holds_points(box, held, move.lever) }
   }
 }
 

@@ -52,10 +52,10 @@ pub type SignalBox {
 pub type LeverRefusal =
   | no_such_lever
   | already_there
-  | held(locks: List<Lock>, trains_on_points: List<Text>, routes_over_points: List<Hold>)
+  | held(locks: List<Lock>, trains_on_points: List<Text>, routes_over_points: List<HeldSection>)
 
 // A section that's held for a train.
-pub data Hold { train: Text, section: Text }
+pub data HeldSection { train: Text, section: Text }
 
 pub type TrainRefusal =
   | no_such_train
@@ -114,7 +114,8 @@ pub fn SignalBox.lever_refusal(self, move: Setting) -> LeverRefusal? {
   over_points = @routes_over_points(move.lever)
   prove every train, _ in @trains {
     every section in rules.held_for(self, train) {
-      over_points.has(Hold { train, section }) == works_points(@frame.track, section, move.lever)
+      over_points.has(HeldSection { train, section })
+        == works_points(@frame.track, section, move.lever)
     }
   }
 
@@ -146,20 +147,21 @@ fn SignalBox.trains_on_points(self, lever: Lever) -> List<Text> {
 }
 
 // These go by the order in which the trains were placed, and then along each route.
-fn SignalBox.routes_over_points(self, lever: Lever) -> List<Hold> {
-  claim every hold: Hold { result.has(hold) == rules.holds_points(self, hold, lever) }
+fn SignalBox.routes_over_points(self, lever: Lever) -> List<HeldSection> {
+  claim every held: HeldSection { result.has(held) == rules.holds_points(self, held, lever) }
 
-  var holds = List<Hold>()
+  var found = List<HeldSection>()
   for train, _ in @trains {
-    invariant every hold: Hold {
-      holds.has(hold) == (not _rest.has(hold.train) and rules.holds_points(self, hold, lever))
+    invariant every held: HeldSection {
+      found.has(held) == (not _rest.has(held.train) and rules.holds_points(self, held, lever))
     }
 
     route = @routes.get(train) else continue
-    holds.append(route.held_points(@frame.track, lever).map(section => Hold { train, section }))
+    sections = route.held_points(@frame.track, lever)
+    found.append(sections.map(section => HeldSection { train, section }))
   }
 
-  holds
+  found
 }
 
 // Returns the last section of the train's route, while any section is held for it.

@@ -69,7 +69,7 @@ pub fn lever_refused(box: SignalBox, move: Setting, refusal: LeverRefusal) -> Li
       + on_points.map(
         train => "  {train} is standing on the points at {box.trains[train].section}."
       )
-      + over_points.map(hold => "  {hold.train} is routed over the points at {hold.section}.")
+      + over_points.map(held => "  {held.train} is routed over the points at {held.section}.")
   }
 }
 
