@@ -1,12 +1,14 @@
 import random
 import ./model_track
+import ./sample_frames { lever_lines }
 
-const four_levers = "lever 1\nlever 2\nlever 3\nlever 4\n"
+// Most of these tests' lines follow those of levers 1 to 4, and so begin at line 5.
+fn frame_with(lines: Str) -> Frame { parse(lever_lines(4) + lines) }
 
-fn rules_of(line: Str) -> List<Rule> { parse(four_levers + line).locks.map(lock => lock.rule) }
+fn rules_of(line: Str) -> List<Rule> { frame_with(line).locks.map(lock => lock.rule) }
 
 fn mistake_in(lines: Str) -> Text {
-  _ = parse(four_levers + lines) catch bad { return bad.mistakes[0].message }
+  _ = frame_with(lines) catch bad { return bad.mistakes[0].message }
   "no mistake"
 }
 
@@ -56,7 +58,7 @@ test "a list of releases means all of them or any of them, and is a mistake if i
 
 // Leaves out the line numbers.
 fn locking_of(lines: Str) -> List<(Rule, List<Setting>)> {
-  parse(four_levers + lines).locks.map(lock => (lock.rule, lock.conditions))
+  frame_with(lines).locks.map(lock => (lock.rule, lock.conditions))
 }
 
 test "a list of held levers means a line for each, and is a mistake if only some have a position" {
@@ -85,15 +87,15 @@ test "conditions go on every lock of their line" {
     Setting { lever: 3, position: :reversed },
     Setting { lever: 4, position: :normal },
   ]
-  expect parse(four_levers + "lever 5\n1 locks 2, 5 when 3 reversed and 4 normal").locks == [
+  expect frame_with("lever 5\n1 locks 2, 5 when 3 reversed and 4 normal").locks == [
     Lock { line: 6, rule: :locks(1, 2), conditions },
     Lock { line: 6, rule: :locks(1, 5), conditions },
   ]
 }
 
 test "conditions may be a list with commas" {
-  expect parse(four_levers + "1 locks 2 when 3 reversed, 4 normal").locks
-    == parse(four_levers + "1 locks 2 when 3 reversed and 4 normal").locks
+  expect frame_with("1 locks 2 when 3 reversed, 4 normal").locks
+    == frame_with("1 locks 2 when 3 reversed and 4 normal").locks
 }
 
 test "a mistake in a lever or a lock is explained" {
@@ -118,15 +120,13 @@ test "every line with a mistake is reported" {
 }
 
 test "track and points are written in the down direction" {
-  track = parse(
-    four_levers + """
-      track outside to approach to west
-      points 2 west to main or loop
-      points 3 main or loop to east
-      track east to buffers
-      signal 1 stops down trains at approach
-      """
-  ).track
+  track = frame_with("""
+    track outside to approach to west
+    points 2 west to main or loop
+    points 3 main or loop to east
+    track east to buffers
+    signal 1 stops down trains at approach
+    """).track
   expect track.up_ends == Map.of_pairs<Text, End>([
     ("approach", :outside),
     ("west", :plain("approach")),
@@ -147,7 +147,7 @@ test "track and points are written in the down direction" {
 test "a crossover is two sets of points on one lever, in either order" {
   (first, second) = ("points 1 a to b or y\n", "points 1 x or a to y\n")
   edges = "track outside to a\ntrack outside to x\ntrack b to outside\ntrack y to outside\n"
-  track = parse(four_levers + each(first + second, second + first) + edges).track
+  track = frame_with(each(first + second, second + first) + edges).track
   expect track.end("a", :down) == :points(Points { lever: 1, normal: "b", reversed: "y" })
   expect track.end("y", :up) == :points(Points { lever: 1, normal: "x", reversed: "a" })
 }
@@ -161,7 +161,7 @@ test "a scissors crossover is four sets of points, in any order" {
   ]
   var text = "track outside to a\ntrack outside to x\ntrack b to outside\ntrack y to outside\n"
   while not unused.is_empty() { text.add(unused.remove(each(0..unused.size)) + "\n") }
-  track = parse(four_levers + text).track
+  track = frame_with(text).track
   expect track.end("a", :down) == :points(Points { lever: 1, normal: "b", reversed: "y" })
   expect track.end("y", :up) == :points(Points { lever: 1, normal: "x", reversed: "a" })
   expect track.end("x", :down) == :points(Points { lever: 2, normal: "y", reversed: "b" })
@@ -214,7 +214,7 @@ test "a route line names a section and a heading, and may be repeated" {
   lines = signalled
     + "signal 2 stops up trains at b\n"
     + "route down from a\nRoute UP From b\nroute down from a"
-  expect parse(four_levers + lines).track.route_starts.keys() == [("a", :down), ("b", :up)]
+  expect frame_with(lines).track.route_starts.keys() == [("a", :down), ("b", :up)]
 }
 
 test "a route needs a signal above it, for its own section and heading" {
@@ -292,7 +292,7 @@ test "no lock is taken for a label, and its lever can still be named below" {
     "5 holds 2 normal and 3 reversed",
   )
   expect not rules_of("lever 5\n{lock}").is_empty()
-  expect parse("{four_levers}lever {lock}\n1 locks 5") fails BadFrame {
+  expect frame_with("lever {lock}\n1 locks 5") fails BadFrame {
     mistakes: [LineMistake { line: 5, message: like_a_lock }],
   }
 }

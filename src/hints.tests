@@ -1,4 +1,5 @@
 import ./frame_file
+import ./sample_frames { busy_frame, lever_lines }
 
 fn pull(lever: Lever) -> Setting { Setting { lever, position: :reversed } }
 
@@ -6,13 +7,12 @@ fn put_back(lever: Lever) -> Setting { Setting { lever, position: :normal } }
 
 // Returns a box with the levers from 1 to `size`, and whatever the lines add.
 fn box_of(size: Int, lines: Str) -> SignalBox {
-  SignalBox(frame_file.parse(List.filled_by(size, i => "lever {i + 1}\n").join("") + lines))
+  SignalBox(frame_file.parse(lever_lines(size) + lines))
 }
 
-// The same, with none of the levers a spare: each also works a signal on a line that no train uses.
+// The same, with none of the levers a spare.
 fn busy_box_of(size: Int, lines: Str) -> SignalBox {
-  signals = List.filled_by(size, i => "signal {i + 1} stops up trains at far\n").join("")
-  box_of(size, "{lines}\ntrack outside to far to outside\n{signals}")
+  SignalBox(frame_file.parse(busy_frame(size, lines)))
 }
 
 test "a bolt is drawn to move the points, and then put in again" {

@@ -1,5 +1,6 @@
 // These tests run the real main on a simulated machine.
 import server/scenarios { CommandResult, becomes_true, run_command, start_command, write_file }
+import ./sample_frames { lever_lines, merging }
 
 const small_frame = """
   lever 1 Home
@@ -72,8 +73,6 @@ fn run_frame(frame: Str, moves: Str) -> CommandResult {
   run_command("box.frame", input: moves)
 }
 
-const three_levers = "lever 1\nlever 2\nlever 3\n"
-
 test "no move is made if only some of a list of held levers have a position" with scenarios {
   (lines, moves, line_number) = each(
     ("1 holds 2 and 3 normal\n", "pull 2, pull 3, pull 1\nreplace 3\nreplace 2\n", 4),
@@ -86,7 +85,7 @@ test "no move is made if only some of a list of held levers have a position" wit
     ),
   )
   with_tool(() => {
-    expect run_frame(three_levers + lines, moves) == CommandResult {
+    expect run_frame(lever_lines(3) + lines, moves) == CommandResult {
       exit_code: 2,
       stderr: "box.frame, line {line_number}: "
         + "give every lever in the list a position, or use separate lines\n",
@@ -95,7 +94,7 @@ test "no move is made if only some of a list of held levers have a position" wit
 }
 
 test "a list can hold each of its levers normal" with scenarios {
-  frame = three_levers + "1 holds 2 normal and 3 normal\n"
+  frame = lever_lines(3) + "1 holds 2 normal and 3 normal\n"
   moves = "pull 2, pull 3, pull 1\nreplace 3\nreplace 2\npull 2\n"
   with_tool(() => {
     expect run_frame(frame, moves) == CommandResult {
@@ -107,7 +106,7 @@ test "a list can hold each of its levers normal" with scenarios {
 }
 
 test "a position after \"when\" belongs to the condition, and not to the list" with scenarios {
-  frame = three_levers + "lever 4\n1 holds 2 and 3 when 4 normal\n"
+  frame = lever_lines(3) + "lever 4\n1 holds 2 and 3 when 4 normal\n"
   moves = "pull 3, pull 1\nreplace 3\npull 4\npull 2, replace 3\n"
   with_tool(() => {
     expect run_frame(frame, moves) == CommandResult {
@@ -120,7 +119,7 @@ test "a position after \"when\" belongs to the condition, and not to the list" w
 }
 
 test "the positions in a list may differ, and another line may give none" with scenarios {
-  frame = three_levers
+  frame = lever_lines(3)
     + "track outside to a to outside\ntrain at a holds 1 normal, 2 reversed\ntrain at a holds 3\n"
   moves = "place goods at a heading down\npull 2\nreplace 2\npull 1\npull 3\n"
   ending = "goods is at a.\n  To free it: advance goods\n"
@@ -271,7 +270,7 @@ fn check_session(frame: Str, moves: Str, answers: Str, exit_code: u8 = 1) {
   })
 }
 
-const junction = """
+const loop_and_yard = """
   lever 1 Home
   lever 2 Junction
   lever 3 Yard points
@@ -285,19 +284,6 @@ const junction = """
   signal 1 stops down trains at approach
   signal 4 stops down trains at loop
   route down from approach
-  """
-
-const merging = """
-  lever 1 Main starter
-  lever 2 Branch starter
-  lever 3 Junction
-  track outside to main to cutting
-  track outside to branch
-  points 3 cutting or branch to junction
-  track junction to bridge to platform to buffers
-  signal 1 stops down trains at main
-  signal 2 stops down trains at branch
-  route down from main
   """
 
 test "points come free behind a routed train, one section at a time" with scenarios {
@@ -315,7 +301,7 @@ test "points come free behind a routed train, one section at a time" with scenar
     pull 3
     turn goods
     """
-  check_session(junction, moves, """
+  check_session(loop_and_yard, moves, """
     goods is at approach, heading down.
     Pulled 2 (Junction).
     Pulled 1 (Home).
@@ -351,7 +337,7 @@ test "a second train needs a fresh pull" with scenarios {
     replace 1, pull 1
     run mail
     """
-  check_session("{junction}\nroute down from loop", moves, """
+  check_session("{loop_and_yard}\nroute down from loop", moves, """
     goods is at approach, heading down.
     Pulled 2 (Junction).
     Pulled 1 (Home).
@@ -825,11 +811,9 @@ test "a suggestion doesn't clear a signal for nothing" with scenarios {
   )
 }
 
-fn levers_to(last: Int) -> Text { List.filled_by(last, i => "lever {i + 1}\n").join("") }
-
 test "spare levers don't hide a way to free a lever" with scenarios {
   size = each(2, 40, 180)
-  frame = levers_to(size) + """
+  frame = lever_lines(size) + """
     track outside to approach to platform to siding to buffers
     signal 2 stops up trains at siding
     2 released by 1
@@ -851,7 +835,7 @@ test "spare levers don't hide a way to free a lever" with scenarios {
 }
 
 test "spare levers don't hide that nothing can free a lever" with scenarios {
-  frame = levers_to(40) + """
+  frame = lever_lines(40) + """
     1 locks 2
     1 released by 2
     track buffers to a to buffers

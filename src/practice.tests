@@ -1,4 +1,5 @@
 import ./frame_file
+import ./sample_frames { busy_frame, merging }
 
 // Makes the moves, and returns the answer to the last one.
 fn last_answer(frame: Str, moves: Str) -> List<Text> {
@@ -7,7 +8,7 @@ fn last_answer(frame: Str, moves: Str) -> List<Text> {
   answer
 }
 
-const junction = """
+const bolted_points = """
   lever 1 Home
   lever 2 Points
   lever 3 Bolt
@@ -18,22 +19,22 @@ const junction = """
   """
 
 test "a refusal quotes every lock that holds the lever, and says how its other levers stand" {
-  expect last_answer(junction, "pull 2, pull 1") == [
+  expect last_answer(bolted_points, "pull 2, pull 1") == [
     "Can't pull 1 (Home):",
     "  \"1 locks 2 when 4 normal\" (line 5): 2 (Points) is reversed, and 4 is normal.",
     "  \"1 released by 3 or 4\" (line 6): 3 (Bolt) is normal, and 4 is normal.",
     "  To free it: pull 4",
   ]
-  expect last_answer(junction, "pull 3, pull 2") == [
+  expect last_answer(bolted_points, "pull 3, pull 2") == [
     "Can't pull 2 (Points):",
     "  \"3 holds 2 normal\" (line 7): 3 (Bolt) is reversed.",
     "  To free it: replace 3",
   ]
-  expect last_answer(junction, "replace 4") == ["Can't replace 4: it's already normal."]
+  expect last_answer(bolted_points, "replace 4") == ["Can't replace 4: it's already normal."]
 }
 
 test "show says how each lever stands, and whether it's free" {
-  expect last_answer(junction, "pull 3, show") == [
+  expect last_answer(bolted_points, "pull 3, show") == [
     "   1  normal    free    Home",
     "   2  normal    locked  Points",
     "   3  reversed  free    Bolt",
@@ -112,27 +113,13 @@ test "a refusal names the train that holds the lever" {
 }
 
 test "a search that gives up doesn't say that there's no way" {
-  levers = List.filled_by(30, i => "lever {i + 1}\nsignal {i + 1} stops up trains at a\n").join("")
-  frame = "track outside to a to outside\n{levers}1 released by 2\n1 locks 2"
+  frame = busy_frame(30, "1 released by 2\n1 locks 2")
   expect last_answer(frame, "pull 1").last() == "  A brief search found no way to free it."
 }
 
 test "help lists the moves" {
-  expect last_answer(junction, "help").join("\n") == commands.help
+  expect last_answer(bolted_points, "help").join("\n") == commands.help
 }
-
-const merging = """
-  lever 1 Main starter
-  lever 2 Branch starter
-  lever 3 Junction
-  track outside to main to cutting
-  track outside to branch
-  points 3 cutting or branch to junction
-  track junction to bridge to platform to buffers
-  signal 1 stops down trains at main
-  signal 2 stops down trains at branch
-  route down from main
-  """
 
 const mail_arrives = "place mail at main heading down"
 

@@ -70,7 +70,7 @@ test "a lever has to exist, and have somewhere to go" {
 
 // Down trains go from "stem" to "main" or "siding", by points 2. Signals 1 and 3 stand at the
 // points.
-fn junction() -> SignalBox {
+fn facing_points() -> SignalBox {
   points = Points { lever: 2, normal: "main", reversed: "siding" }
   track = Track {
     sections: Map.of_pairs<Text, Int>([("stem", 4), ("main", 4), ("siding", 4)]),
@@ -90,7 +90,7 @@ fn SignalBox.put(edit self, name: Str, section: Str, heading: Heading) {
 }
 
 test "a train follows the points as they lie, whichever signal is off" {
-  var box = junction()
+  var box = facing_points()
   is_reversed = each(false, true)
   if is_reversed { box.pull(2) }
   box.put("goods", "stem", :down)
@@ -101,7 +101,7 @@ test "a train follows the points as they lie, whichever signal is off" {
 }
 
 test "a train can't run through points that are set against it" {
-  var box = junction()
+  var box = facing_points()
   box.put("goods", "siding", :up)
   expect box.advance("goods") fails :points_against(2)
   box.pull(2)
@@ -110,7 +110,7 @@ test "a train can't run through points that are set against it" {
 }
 
 test "a section takes one train, until it has left" {
-  var box = junction()
+  var box = facing_points()
   box.put("goods", "stem", :down)
   box.put("express", "main", :up)
   box.pull(1)
@@ -123,7 +123,7 @@ test "a section takes one train, until it has left" {
 }
 
 test "a new train needs a section that exists, and a name of its own" {
-  var box = junction()
+  var box = facing_points()
   box.put("goods", "stem", :down)
   expect box.put("goods", "main", :up) fails :name_in_use
   expect box.put("pilot", "yard", :up) fails :no_such_section("yard")
@@ -131,7 +131,7 @@ test "a new train needs a section that exists, and a name of its own" {
 }
 
 test "points are held while a train stands on them, and not by one beyond them" {
-  var box = junction()
+  var box = facing_points()
   box.put("goods", "stem", :down)
   expect box.pull(2) fails :held([], ["goods"], [])
   box.pull(1)
