@@ -1,5 +1,5 @@
 // These tests run the real main on a simulated machine.
-import server/scenarios { CommandResult, becomes_true, run_command, start_command, write_file }
+import server/scenarios { CommandResult, becomes_true, run_command, start_command }
 import ./sample_frames { lever_lines, merging }
 
 const small_frame = """
@@ -9,68 +9,81 @@ const small_frame = """
   1 locks 2 when 3 normal
   """
 
-fn with_tool(scene: fn()) {
-  files = [
-    ("box", small_frame),
-    ("moves", "pull 1\nreplace 1\n"),
-    ("bad", "lever 1\n1 locks 2\nlever one\n"),
-    ("odd", "lever 1 \u{1b}[2JHome"),
-    ("columns", "lever\t1\tDown\thome"),
-    ("line", "lever 1\ntrack outside to a to outside\ntrain at a holds 1"),
-  ]
-  scenarios.run(main, autostart: false, files: files.map(x => (x.0, x.1.bytes)), scene)
+const one_section = "lever 1\ntrack outside to a to outside\ntrain at a holds 1"
+
+// Runs the scene on a machine whose only files are box.frame and day.moves.
+fn with_files(frame: [u8], moves: [u8], scene: fn()) {
+  scenarios.run(main, autostart: false, files: [("box.frame", frame), ("day.moves", moves)], scene)
+}
+
+// Runs the program on the frame and the moves, and returns how it ended. The moves come from
+// standard input, or else from the file day.moves.
+fn run_session(frame: [u8], moves: [u8], from_file: Bool = false) -> CommandResult {
+  var ended = CommandResult {}
+  with_files(frame, moves, () => {
+    ended = if from_file {
+      run_command("box.frame day.moves")
+    } else {
+      run_command("box.frame", input: moves)
+    }
+  })
+
+  ended
+}
+
+// These are the usual ways for a session to end.
+
+fn all_made(answers: Str) -> CommandResult { CommandResult { stdout: "{answers}\n" } }
+
+fn some_refused(answers: Str) -> CommandResult {
+  CommandResult { exit_code: 1, stdout: "{answers}\n" }
+}
+
+fn bad_frame(line: Int, message: Str) -> CommandResult {
+  CommandResult { exit_code: 2, stderr: "box.frame, line {line}: {message}\n" }
 }
 
 test "moves come from a file or from standard input" with scenarios {
-  with_tool(() => {
-    done = CommandResult { stdout: "Pulled 1 (Home).\nReplaced 1 (Home).\n" }
-    expect run_command("box moves") == done
-    expect run_command("box", input: "# Practice\n\npull 1, replace 1") == done
-    expect run_command("box", input: "") == CommandResult {}
-  })
+  done = all_made("Pulled 1 (Home).\nReplaced 1 (Home).")
+  expect run_session(small_frame, "pull 1\nreplace 1\n", from_file: true) == done
+  expect run_session(small_frame, "# Practice\n\npull 1, replace 1") == done
+  expect run_session(small_frame, "") == CommandResult {}
 }
 
 test "practice goes on after a refusal, and ends with 1" with scenarios {
-  with_tool(() => {
-    expect run_command("box", input: "pull 9\npull 3\n")
-      == CommandResult { exit_code: 1, stdout: "Can't pull 9: there's no such lever.\nPulled 3.\n" }
-  })
+  expect run_session(small_frame, "pull 9\npull 3\n")
+    == some_refused("Can't pull 9: there's no such lever.\nPulled 3.")
 }
 
 test "a mistyped line is skipped whole, and practice ends with 2" with scenarios {
-  with_tool(() => {
-    expect run_command("box", input: "pull 1, yank 2\npull 2\n") == CommandResult {
-      exit_code: 2,
-      stdout: "Pulled 2 (Points).\n",
-      stderr: "standard input, line 1: expected a move (\"help\" lists them), but found \"yank\"\n",
-    }
-  })
+  expect run_session(small_frame, "pull 1, yank 2\npull 2\n") == CommandResult {
+    exit_code: 2,
+    stdout: "Pulled 2 (Points).\n",
+    stderr: "standard input, line 1: expected a move (\"help\" lists them), but found \"yank\"\n",
+  }
 }
 
 test "a mistake outweighs a refusal, and the moves after a refusal on its line are made"
     with scenarios {
-  with_tool(() => {
-    ended = run_command("box", input: "pull 9, pull 3\nyank 2\n")
-    expect ended.exit_code == 2
-      and ended.stdout == "Can't pull 9: there's no such lever.\nPulled 3.\n"
-  })
+  ended = run_session(small_frame, "pull 9, pull 3\nyank 2\n")
+  expect ended.exit_code == 2
+    and ended.stdout == "Can't pull 9: there's no such lever.\nPulled 3.\n"
 }
 
-test "no move is made on a frame that's missing or has mistakes" with scenarios {
-  with_tool(() => {
-    expect run_command("x moves")
+test "no move is made on a frame that's missing" with scenarios {
+  with_files(small_frame, "pull 1\n", () => {
+    expect run_command("x day.moves")
       == CommandResult { exit_code: 2, stderr: "lever-frame: \"x\": no such file or folder\n" }
-    expect run_command("bad moves") == CommandResult {
-      exit_code: 2,
-      stderr: "bad, line 2: there's no \"lever 2\" line above this one\n"
-        + "bad, line 3: expected a lever's number, but found \"one\"\n",
-    }
   })
 }
 
-fn run_frame(frame: Str, moves: Str) -> CommandResult {
-  write_file("box.frame", frame)
-  run_command("box.frame", input: moves)
+test "no move is made on a frame that has mistakes" with scenarios {
+  frame = "lever 1\n1 locks 2\nlever one\n"
+  expect run_session(frame, "pull 1\nreplace 1\n", from_file: true) == CommandResult {
+    exit_code: 2,
+    stderr: "box.frame, line 2: there's no \"lever 2\" line above this one\n"
+      + "box.frame, line 3: expected a lever's number, but found \"one\"\n",
+  }
 }
 
 test "no move is made if only some of a list of held levers have a position" with scenarios {
@@ -84,103 +97,96 @@ test "no move is made if only some of a list of held levers have a position" wit
       6,
     ),
   )
-  with_tool(() => {
-    expect run_frame(lever_lines(3) + lines, moves) == CommandResult {
-      exit_code: 2,
-      stderr: "box.frame, line {line_number}: "
-        + "give every lever in the list a position, or use separate lines\n",
-    }
-  })
+  expect run_session(lever_lines(3) + lines, moves)
+    == bad_frame(line_number, "give every lever in the list a position, or use separate lines")
 }
 
 test "a list can hold each of its levers normal" with scenarios {
   frame = lever_lines(3) + "1 holds 2 normal and 3 normal\n"
   moves = "pull 2, pull 3, pull 1\nreplace 3\nreplace 2\npull 2\n"
-  with_tool(() => {
-    expect run_frame(frame, moves) == CommandResult {
-      exit_code: 1,
-      stdout: "Pulled 2.\nPulled 3.\nPulled 1.\nReplaced 3.\nReplaced 2.\nCan't pull 2:\n"
-        + "  \"1 holds 2 normal\" (line 4): 1 is reversed.\n  To free it: replace 1\n",
-    }
-  })
+  expect run_session(frame, moves) == some_refused("""
+    Pulled 2.
+    Pulled 3.
+    Pulled 1.
+    Replaced 3.
+    Replaced 2.
+    Can't pull 2:
+      "1 holds 2 normal" (line 4): 1 is reversed.
+      To free it: replace 1
+    """)
 }
 
 test "a position after \"when\" belongs to the condition, and not to the list" with scenarios {
   frame = lever_lines(3) + "lever 4\n1 holds 2 and 3 when 4 normal\n"
   moves = "pull 3, pull 1\nreplace 3\npull 4\npull 2, replace 3\n"
-  with_tool(() => {
-    expect run_frame(frame, moves) == CommandResult {
-      exit_code: 1,
-      stdout: "Pulled 3.\nPulled 1.\nCan't replace 3:\n"
-        + "  \"1 holds 3 when 4 normal\" (line 5): 1 is reversed, and 4 is normal.\n"
-        + "  To free it: replace 1\nPulled 4.\nPulled 2.\nReplaced 3.\n",
-    }
-  })
+  expect run_session(frame, moves) == some_refused("""
+    Pulled 3.
+    Pulled 1.
+    Can't replace 3:
+      "1 holds 3 when 4 normal" (line 5): 1 is reversed, and 4 is normal.
+      To free it: replace 1
+    Pulled 4.
+    Pulled 2.
+    Replaced 3.
+    """)
 }
 
 test "the positions in a list may differ, and another line may give none" with scenarios {
   frame = lever_lines(3)
     + "track outside to a to outside\ntrain at a holds 1 normal, 2 reversed\ntrain at a holds 3\n"
   moves = "place goods at a heading down\npull 2\nreplace 2\npull 1\npull 3\n"
-  ending = "goods is at a.\n  To free it: advance goods\n"
-  with_tool(() => {
-    expect run_frame(frame, moves) == CommandResult {
-      exit_code: 1,
-      stdout: "goods is at a, heading down.\nPulled 2.\n"
-        + "Can't replace 2:\n  \"train at a holds 2 reversed\" (line 5): {ending}"
-        + "Can't pull 1:\n  \"train at a holds 1 normal\" (line 5): {ending}"
-        + "Can't pull 3:\n  \"train at a holds 3\" (line 6): {ending}",
-    }
-  })
+  expect run_session(frame, moves) == some_refused("""
+    goods is at a, heading down.
+    Pulled 2.
+    Can't replace 2:
+      "train at a holds 2 reversed" (line 5): goods is at a.
+      To free it: advance goods
+    Can't pull 1:
+      "train at a holds 1 normal" (line 5): goods is at a.
+      To free it: advance goods
+    Can't pull 3:
+      "train at a holds 3" (line 6): goods is at a.
+      To free it: advance goods
+    """)
 }
 
 test "a label can't control the terminal" with scenarios {
-  with_tool(() => {
-    expect run_command("odd", input: "pull 1").stdout == "Pulled 1 (\u{fffd}[2JHome).\n"
-  })
+  expect run_session("lever 1 \u{1b}[2JHome", "pull 1").stdout == "Pulled 1 (\u{fffd}[2JHome).\n"
 }
 
 test "a tab in a label is shown as a space" with scenarios {
-  with_tool(() => {
-    expect run_command("columns", input: "pull 1").stdout == "Pulled 1 (Down home).\n"
-  })
+  expect run_session("lever\t1\tDown\thome", "pull 1").stdout == "Pulled 1 (Down home).\n"
 }
 
 test "a mistake that's quoted can't hide what's printed after it" with scenarios {
-  with_tool(() => {
-    expect run_command("box", input: "pull \u{1b}[8m").stderr
-      == "standard input, line 1: expected a lever's number, but found \"\\x1b[8m\"\n"
-  })
+  expect run_session(small_frame, "pull \u{1b}[8m").stderr
+    == "standard input, line 1: expected a lever's number, but found \"\\x1b[8m\"\n"
 }
 
 test "a train can't be given a name that can't be shown" with scenarios {
-  with_tool(() => {
-    left_arrow = "\u{1b}[D"
-    expect run_command("line", input: "place god{left_arrow}s at a heading up") == CommandResult {
-      exit_code: 2,
-      stderr: "standard input, line 1: expected a train's name, but found \"god\\x1b[Ds\"\n",
-    }
-  })
+  left_arrow = "\u{1b}[D"
+  expect run_session(one_section, "place god{left_arrow}s at a heading up") == CommandResult {
+    exit_code: 2,
+    stderr: "standard input, line 1: expected a train's name, but found \"god\\x1b[Ds\"\n",
+  }
 }
 
 test "whatever a train is named, a suggestion can be pasted back in" (drawn: Char) with scenarios {
   odd = each(drawn, '\u{1b}', '\u{7f}', '\u{200f}')
-  with_tool(() => {
-    placing = "place g{odd}s at a heading up\n"
-    refused = run_command("line", input: "{placing}pull 1")
-    suggestion = refused.stdout.cut_text("To free it: ").1 else {
-      expect odd.is_unsafe_to_print() or odd is ' ' | ',' | '#'
-      expect refused.exit_code == 2
-      return
-    }
+  placing = "place g{odd}s at a heading up\n"
+  refused = run_session(one_section, "{placing}pull 1")
+  suggestion = refused.stdout.cut_text("To free it: ").1 else {
+    expect odd.is_unsafe_to_print() or odd is ' ' | ',' | '#'
+    expect refused.exit_code == 2
+    return
+  }
 
-    expect run_command("line", input: "{placing}{suggestion}pull 1").exit_code == 0
-  })
+  expect run_session(one_section, "{placing}{suggestion}pull 1").exit_code == 0
 }
 
 test "at a terminal, each move is answered as it's typed" with scenarios {
-  with_tool(() => {
-    process = start_command("box", has_terminal: true)
+  with_files(small_frame, "", () => {
+    process = start_command("box.frame", has_terminal: true)
     expect becomes_true(1s, () => process.terminal_output().ends_with("> "))
     process.type_text("pull 1\n")
     expect becomes_true(1s, () => process.terminal_output().contains("Pulled 1 (Home)."))
@@ -188,8 +194,8 @@ test "at a terminal, each move is answered as it's typed" with scenarios {
 }
 
 test "a reader that goes away ends the tool with 141" with scenarios {
-  with_tool(() => {
-    process = start_command("box moves")
+  with_files(small_frame, "pull 1\nreplace 1\n", () => {
+    process = start_command("box.frame day.moves")
     process.close_output()
     expect process.wait_for_exit(1m) == 141
   })
@@ -200,29 +206,23 @@ const crossing: [u8] = embed "../examples/crossing.moves"
 const crossing_output: [u8] = embed "../examples/crossing.out"
 
 test "two trains cross at Ashcombe" with scenarios {
-  scenarios.run(main, autostart: false, files: [("box", ashcombe), ("moves", crossing)], () => {
-    expect run_command("box moves")
-      == CommandResult { exit_code: 1, stdout: crossing_output.utf8_lossy() }
-  })
+  expect run_session(ashcombe, crossing, from_file: true)
+    == CommandResult { exit_code: 1, stdout: crossing_output.utf8_lossy() }
 }
 
 test "a tab does for a space anywhere in a frame or a move" with scenarios {
-  (box, moves) = (ashcombe.replace(" ", "\t"), crossing.replace(" ", "\t"))
-  scenarios.run(main, autostart: false, files: [("box", box[..]), ("moves", moves[..])], () => {
-    expect run_command("box moves")
-      == CommandResult { exit_code: 1, stdout: crossing_output.utf8_lossy() }
-  })
+  expect run_session(ashcombe.replace(" ", "\t"), crossing.replace(" ", "\t"), from_file: true)
+    == CommandResult { exit_code: 1, stdout: crossing_output.utf8_lossy() }
 }
 
 test "a line that ends in a bare CR doesn't swallow the lines after it" with scenarios {
-  files = [("box", "lever 1 Home\rlever 2\r1 locks 2\r"), ("moves", "# Practice\rpull 2\rpull 1\r")]
-  scenarios.run(main, autostart: false, files: files.map(x => (x.0, x.1.bytes)), () => {
-    expect run_command("box moves") == CommandResult {
-      exit_code: 1,
-      stdout: "Pulled 2.\nCan't pull 1 (Home):\n  \"1 locks 2\" (line 3): 2 is reversed.\n"
-        + "  To free it: replace 2\n",
-    }
-  })
+  (frame, moves) = ("lever 1 Home\rlever 2\r1 locks 2\r", "# Practice\rpull 2\rpull 1\r")
+  expect run_session(frame, moves, from_file: true) == some_refused("""
+    Pulled 2.
+    Can't pull 1 (Home):
+      "1 locks 2" (line 3): 2 is reversed.
+      To free it: replace 2
+    """)
 }
 
 // Whatever an editor may show as the end of a line.
@@ -250,24 +250,13 @@ fn with_breaks(file: [u8], breaks: LineBreaks) -> List<u8> {
 }
 
 test "every line is read and counted, however it ends" (breaks: LineBreaks) with scenarios {
-  files = [
-    ("box", with_breaks(ashcombe, breaks)),
-    ("moves", with_breaks(concat([crossing, "pull\n"]), breaks)),
-  ]
-  scenarios.run(main, autostart: false, files: files.map(x => (x.0, x.1[..])), () => {
-    expect run_command("box moves") == CommandResult {
-      exit_code: 2,
-      stdout: crossing_output.utf8_lossy(),
-      stderr: "moves, line 26: expected a lever's number, but the line ends\n",
-    }
-  })
-}
-
-// Most sessions have a refusal in them.
-fn check_session(frame: Str, moves: Str, answers: Str, exit_code: u8 = 1) {
-  with_tool(() => {
-    expect run_frame(frame, moves) == CommandResult { exit_code, stdout: "{answers}\n" }
-  })
+  frame = with_breaks(ashcombe, breaks)
+  moves = with_breaks(concat([crossing, "pull\n"]), breaks)
+  expect run_session(frame, moves, from_file: true) == CommandResult {
+    exit_code: 2,
+    stdout: crossing_output.utf8_lossy(),
+    stderr: "day.moves, line 26: expected a lever's number, but the line ends\n",
+  }
 }
 
 const loop_and_yard = """
@@ -301,7 +290,7 @@ test "points come free behind a routed train, one section at a time" with scenar
     pull 3
     turn goods
     """
-  check_session(loop_and_yard, moves, """
+  expect run_session(loop_and_yard, moves) == some_refused("""
     goods is at approach, heading down.
     Pulled 2 (Junction).
     Pulled 1 (Home).
@@ -337,7 +326,7 @@ test "a second train needs a fresh pull" with scenarios {
     replace 1, pull 1
     run mail
     """
-  check_session("{loop_and_yard}\nroute down from loop", moves, """
+  expect run_session("{loop_and_yard}\nroute down from loop", moves) == some_refused("""
     goods is at approach, heading down.
     Pulled 2 (Junction).
     Pulled 1 (Home).
@@ -383,7 +372,7 @@ test "a train only passes if its whole route is clear" with scenarios {
     pull 3
     run mail
     """
-  check_session(merging, moves, """
+  expect run_session(merging, moves) == some_refused("""
     mail is at main, heading down.
     coach is at platform, heading up.
     Pulled 3 (Junction).
@@ -411,7 +400,7 @@ test "a held section takes no other train, and doesn't count for a track circuit
     pull 3
     run mail
     """
-  check_session("{merging}\ntrain at platform holds 2", moves, """
+  expect run_session("{merging}\ntrain at platform holds 2", moves) == some_refused("""
     mail is at main, heading down.
     goods is at branch, heading down.
     Pulled 1 (Main starter).
@@ -451,7 +440,7 @@ test "two trains aren't routed toward each other" with scenarios {
     turn mail, advance mail
     run goods
     """
-  check_session(frame, moves, """
+  expect run_session(frame, moves) == some_refused("""
     goods is at a, heading down.
     mail is at e, heading up.
     Pulled 1 (Down starter).
@@ -497,7 +486,7 @@ test "a route may go round a circle, or be empty" with scenarios {
     replace 2, pull 2
     show
     """
-  check_session(frame, moves, """
+  expect run_session(frame, moves) == some_refused("""
     goods is at a, heading down.
     Pulled 1 (Main arm).
     Pulled 2 (Calling-on arm).
@@ -545,7 +534,7 @@ test "a route holds both halves of a crossover" with scenarios {
     run goods
     replace 2
     """
-  check_session(frame, moves, """
+  expect run_session(frame, moves) == some_refused("""
     goods is at a, heading down.
     Pulled 2 (Crossover).
     Pulled 1.
@@ -572,12 +561,8 @@ test "no move is made if a route has no signal" with scenarios {
     signal 1 stops down trains at a
     route up from a
     """
-  with_tool(() => {
-    expect run_frame(frame, "pull 1\n") == CommandResult {
-      exit_code: 2,
-      stderr: "box.frame, line 4: no signal above this line stops up trains at a\n",
-    }
-  })
+  expect run_session(frame, "pull 1\n")
+    == bad_frame(4, "no signal above this line stops up trains at a")
 }
 
 const yard = """
@@ -596,13 +581,10 @@ const yard = """
   """
 
 test "the message for an unknown statement lists route, in a frame that has none" with scenarios {
-  with_tool(() => {
-    expect run_frame("{yard}\npath down from approach\n", "pull 1\n") == CommandResult {
-      exit_code: 2,
-      stderr: "box.frame, line 13: expected lever, track, points, signal, route, train "
-        + "or a lever's number, but found \"path\"\n",
-    }
-  })
+  expect run_session("{yard}\npath down from approach\n", "pull 1\n") == bad_frame(
+    13,
+    "expected lever, track, points, signal, route, train or a lever's number, but found \"path\"",
+  )
 }
 
 test "a removed train's name can be used again, and is then listed last" with scenarios {
@@ -614,7 +596,7 @@ test "a removed train's name can be used again, and is then listed last" with sc
     place goods at approach heading up
     show
     """
-  answers = """
+  expect run_session(yard, moves) == all_made("""
     goods is at approach, heading down.
     mail is at main, heading down.
     engine is at yard, heading up.
@@ -627,8 +609,7 @@ test "a removed train's name can be used again, and is then listed last" with sc
     mail is at main, heading down.
     engine is at yard, heading up.
     goods is at approach, heading up.
-    """
-  check_session(yard, moves, answers, exit_code: 0)
+    """)
 }
 
 test "a removed train frees the levers that nothing else holds" with scenarios {
@@ -642,7 +623,7 @@ test "a removed train frees the levers that nothing else holds" with scenarios {
     remove mail
     replace 2
     """
-  check_session(yard, moves, """
+  expect run_session(yard, moves) == some_refused("""
     goods is at junction, heading down.
     Can't pull 2 (Yard points):
       goods is standing on the points at junction.
@@ -669,7 +650,7 @@ test "a removed train's section is empty at once" with scenarios {
     run mail
     REMOVE goods, advance mail
     """
-  answers = """
+  expect run_session(yard, moves) == all_made("""
     goods is at main, heading down.
     mail is at approach, heading down.
     Pulled 1 (Home).
@@ -677,8 +658,7 @@ test "a removed train's section is empty at once" with scenarios {
     mail stops: goods is at main.
     Removed goods.
     mail is at main, heading down.
-    """
-  check_session(yard, moves, answers, exit_code: 0)
+    """)
 }
 
 test "only a train that's there can be removed" with scenarios {
@@ -693,7 +673,7 @@ test "only a train that's there can be removed" with scenarios {
     advance mail
     remove mail
     """
-  check_session(yard, moves, """
+  expect run_session(yard, moves) == some_refused("""
     Can't remove goods: there's no such train.
     goods is at yard, heading down.
     Can't remove Goods: there's no such train.
@@ -718,7 +698,7 @@ test "a signal that's back at danger stays so when its train is removed" with sc
     replace 1, pull 1
     run mail
     """
-  check_session("{yard}\nroute down from approach", moves, """
+  expect run_session("{yard}\nroute down from approach", moves) == some_refused("""
     goods is at approach, heading down.
     Pulled 2 (Yard points).
     Pulled 1 (Home).
@@ -746,17 +726,15 @@ test "a signal that's back at danger stays so when its train is removed" with sc
 
 test "remove with no name is a mistake, and its line is skipped whole" with scenarios {
   moves = "place goods at yard heading down\nremove goods, remove\nturn goods\n"
-  with_tool(() => {
-    expect run_frame(yard, moves) == CommandResult {
-      exit_code: 2,
-      stdout: "goods is at yard, heading down.\ngoods is at yard, heading up.\n",
-      stderr: "standard input, line 2: expected a train's name, but the line ends\n",
-    }
-  })
+  expect run_session(yard, moves) == CommandResult {
+    exit_code: 2,
+    stdout: "goods is at yard, heading down.\ngoods is at yard, heading up.\n",
+    stderr: "standard input, line 2: expected a train's name, but the line ends\n",
+  }
 }
 
 test "help lists remove after turn" with scenarios {
-  answers = """
+  expect run_session(yard, "help") == all_made("""
     pull 3                                 pull lever 3
     replace 3                              put it back to normal
     place goods at approach heading down   put a train named goods in an empty section
@@ -766,8 +744,7 @@ test "help lists remove after turn" with scenarios {
     remove goods                           take it off the layout
     show                                   say how everything stands
     Put each move on a line of its own, or put commas between them.
-    """
-  check_session(yard, "help", answers, exit_code: 0)
+    """)
 }
 
 test "no move is made if a label reads like a lock" with scenarios {
@@ -775,19 +752,16 @@ test "no move is made if a label reads like a lock" with scenarios {
     ("lever 2 Points\nlever 1 locks 2\n", "pull 1, pull 2\n"),
     ("lever 1 Point lock\nlever 2 Down home, Released By lever 1\n", "pull 2\n"),
   )
-  with_tool(() => {
-    expect run_frame(frame, moves) == CommandResult {
-      exit_code: 2,
-      stderr: "box.frame, line 2: this label reads like a lock: "
-        + "give the lock a line of its own, such as \"1 locks 2\"\n",
-    }
-  })
+  expect run_session(frame, moves) == bad_frame(
+    2,
+    "this label reads like a lock: give the lock a line of its own, such as \"1 locks 2\"",
+  )
 }
 
 test "a label may have a lock's word or a number, and a comment may have both" with scenarios {
   frame = "lever 1 No 2 point locks  # holds 2\nlever 2 Point lock 3\n"
   answers = "Pulled 1 (No 2 point locks).\nPulled 2 (Point lock 3)."
-  check_session(frame, "pull 1, pull 2", answers, exit_code: 0)
+  expect run_session(frame, "pull 1, pull 2") == all_made(answers)
 }
 
 test "a suggestion doesn't clear a signal for nothing" with scenarios {
@@ -799,16 +773,13 @@ test "a suggestion doesn't clear a signal for nothing" with scenarios {
     train at b holds 1
     train at c holds 1
     """
-  check_session(
-    frame,
-    "place goods at b heading down\npull 1",
-    """
-      goods is at b, heading down.
-      Can't pull 1:
-        "train at b holds 1" (line 5): goods is at b.
-        To free it: turn goods, advance goods
-      """,
-  )
+  moves = "place goods at b heading down\npull 1"
+  expect run_session(frame, moves) == some_refused("""
+    goods is at b, heading down.
+    Can't pull 1:
+      "train at b holds 1" (line 5): goods is at b.
+      To free it: turn goods, advance goods
+    """)
 }
 
 test "spare levers don't hide a way to free a lever" with scenarios {
@@ -822,16 +793,13 @@ test "spare levers don't hide a way to free a lever" with scenarios {
     train at siding holds 1
     """
   (pulling, pulled) = if size == 180 { ("pull 77\n", "Pulled 77.\n") } else { ("", "") }
-  check_session(
-    frame,
-    "{pulling}place goods at platform heading down\npull 1",
-    """
-      {pulled}goods is at platform, heading down.
-      Can't pull 1:
-        "train at platform holds 1" (line {size + 5}): goods is at platform.
-        To free it: turn goods, advance goods, advance goods
-      """,
-  )
+  moves = "{pulling}place goods at platform heading down\npull 1"
+  expect run_session(frame, moves) == some_refused("""
+    {pulled}goods is at platform, heading down.
+    Can't pull 1:
+      "train at platform holds 1" (line {size + 5}): goods is at platform.
+      To free it: turn goods, advance goods, advance goods
+    """)
 }
 
 test "spare levers don't hide that nothing can free a lever" with scenarios {
@@ -841,35 +809,30 @@ test "spare levers don't hide that nothing can free a lever" with scenarios {
     track buffers to a to buffers
     train at a holds 11, 12 and 13
     """
-  check_session(
-    frame,
-    "place goods at a heading up\npull 1",
-    """
-      goods is at a, heading up.
-      Can't pull 1:
-        "1 released by 2" (line 42): 2 is normal.
-        No sequence of moves can free it.
-      """,
-  )
+  moves = "place goods at a heading up\npull 1"
+  expect run_session(frame, moves) == some_refused("""
+    goods is at a, heading up.
+    Can't pull 1:
+      "1 released by 2" (line 42): 2 is normal.
+      No sequence of moves can free it.
+    """)
 }
 
 test "a missing name doesn't swallow the next move" with scenarios {
   frame = "lever 1 Home\ntrack outside to a to outside\n"
   moves = "place show at a heading up\npull 1, remove, show\nrun , show\nshow\n"
   mistake = "expected a train's name, but found \",\""
-  with_tool(() => {
-    expect run_frame(frame, moves) == CommandResult {
-      exit_code: 2,
-      stdout: "show is at a, heading up.\n   1  normal    free    Home\nshow is at a, heading up.\n",
-      stderr: "standard input, line 2: {mistake}\nstandard input, line 3: {mistake}\n",
-    }
-  })
+  expect run_session(frame, moves) == CommandResult {
+    exit_code: 2,
+    stdout: "show is at a, heading up.\n   1  normal    free    Home\nshow is at a, heading up.\n",
+    stderr: "standard input, line 2: {mistake}\nstandard input, line 3: {mistake}\n",
+  }
 }
 
 test "a train may be named after a move, and have a comma after its name" with scenarios {
   moves = "place show at a, heading up, turn show, remove show,\n"
   answers = "show is at a, heading up.\nshow is at a, heading down.\nRemoved show."
-  check_session("track outside to a to outside", moves, answers, exit_code: 0)
+  expect run_session("track outside to a to outside", moves) == all_made(answers)
 }
 
 test "a good line isn't blamed for a mistake in the points below it" with scenarios {
@@ -879,10 +842,6 @@ test "a good line isn't blamed for a mistake in the points below it" with scenar
     track a to c to buffers
     points 1 a to b or c please
     """
-  with_tool(() => {
-    expect run_frame(frame, "pull 1\n") == CommandResult {
-      exit_code: 2,
-      stderr: "box.frame, line 4: expected nothing more, but found \"please\"\n",
-    }
-  })
+  expect run_session(frame, "pull 1\n")
+    == bad_frame(4, "expected nothing more, but found \"please\"")
 }
