@@ -23,3 +23,29 @@ pub const merging = """
   signal 2 stops down trains at branch
   route down from main
   """
+
+pub const small_frame = """
+  lever 1 Home
+  lever 2 Points
+  lever 3
+  1 locks 2 when 3 normal
+  """
+
+pub const yard = """
+  lever 1 Home
+  lever 2 Yard points
+  lever 3 Point lock
+  lever 4 Starter
+  track outside to approach to junction
+  points 2 junction to main or yard
+  track main to outside
+  track yard to buffers
+  signal 1 stops down trains at approach
+  signal 4 stops down trains at main
+  3 holds 2
+  train at junction holds 3
+  """
+
+pub const ashcombe: [u8] = embed "../examples/ashcombe.frame"
+pub const crossing: [u8] = embed "../examples/crossing.moves"
+pub const crossing_output: [u8] = embed "../examples/crossing.out"
