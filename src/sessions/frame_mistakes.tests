@@ -40,3 +40,35 @@ test "a good line isn't blamed for a mistake in the points below it" with scenar
   expect run_session(frame, "pull 1\n")
     == bad_frame(4, "expected nothing more, but found \"please\"")
 }
+
+test "points that clash where they stand are reported at once, with the other mistakes"
+    with scenarios {
+  frame = """
+    lever 1
+    track outside to a to b to outside
+    points 1 a to c or d
+    lever two
+    """
+  expect run_session(frame, "pull 1\n") == CommandResult {
+    exit_code: 2,
+    stderr: "box.frame, line 3: the down end of a already leads somewhere else\n"
+      + "box.frame, line 4: expected a lever's number, but found \"two\"\n",
+  }
+}
+
+test "an end that leads nowhere is reported at the line that first names its section"
+    with scenarios {
+  frame = "lever 1\ntrack outside to main\n\ntrack mian to buffers\n"
+  advice = "needs track, points, \"buffers\" or \"outside\""
+  expect run_session(frame, "pull 1\n") == CommandResult {
+    exit_code: 2,
+    stderr: "box.frame, line 2: the down end of main {advice}\n"
+      + "box.frame, line 4: the up end of mian {advice}\n",
+  }
+}
+
+test "a section that's named again keeps its first line" with scenarios {
+  frame = "track a to b\ntrack outside to a\ntrack a to b\n"
+  expect run_session(frame, "show\n")
+    == bad_frame(1, "the down end of b needs track, points, \"buffers\" or \"outside\"")
+}

@@ -1,4 +1,4 @@
-// Sessions about tabs, line breaks and control characters, in a frame or among moves.
+// Sessions about capitals, tabs, line breaks and control characters, in a frame or among moves.
 import server/scenarios { CommandResult }
 import ../main { run_session, some_refused }
 import ../sample_frames { ashcombe, crossing, crossing_output, small_frame }
@@ -55,4 +55,21 @@ test "a tab does for a space anywhere in a frame or a move" with scenarios {
 test "a mistake that's quoted can't hide what's printed after it" with scenarios {
   expect run_session(small_frame, "pull \u{1b}[8m").stderr
     == "standard input, line 1: expected a lever's number, but found \"\\x1b[8m\"\n"
+}
+
+test "keywords may be in capitals and lines may end in any way, but names have to match"
+    with scenarios {
+  frame = "LEVER\t1\tDown\thome\r\nTrack outside TO a to Outside # one section\r\n"
+  moves = "Pull\t1\r\npull 2, pull 1\r\n"
+    + "place goods at A heading up\rplace goods at a heading UP\r\n"
+    + "place goods at a heading up, place van at a heading up\r\n"
+  expect run_session(frame, moves) == some_refused("""
+    Pulled 1 (Down home).
+    Can't pull 2: there's no such lever.
+    Can't pull 1 (Down home): it's already reversed.
+    Can't place goods: there's no section named A.
+    goods is at a, heading up.
+    Can't place goods: there's already a train with that name.
+    Can't place van: goods is at a.
+    """)
 }

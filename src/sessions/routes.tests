@@ -1,6 +1,6 @@
-// Sessions on frames with route locking.
+// Sessions about route locking.
 import server/scenarios
-import ../main { run_session, some_refused }
+import ../main { all_made, run_session, some_refused }
 import ../sample_frames { merging }
 
 const loop_and_yard = """
@@ -295,5 +295,53 @@ test "a route holds both halves of a crossover" with scenarios {
     goods is at y, heading down.
     goods has left.
     Replaced 2 (Crossover).
+    """)
+}
+
+test "a route line covers a signal that's written below it" with scenarios {
+  frame = """
+    lever 1 Home
+    lever 2 Calling-on arm
+    track outside to a to b to c to buffers
+    signal 1 stops down trains at a
+    route down from a
+    signal 2 stops down trains at a
+    """
+  moves = """
+    place goods at a heading down
+    pull 2, advance goods
+    remove goods
+    advance goods, remove goods
+    """
+  expect run_session(frame, moves) == some_refused("""
+    goods is at a, heading down.
+    Pulled 2 (Calling-on arm).
+    goods is at b, heading down, routed to c.
+    Signal 2 (Calling-on arm) at a is back at danger.
+    Can't remove goods: it's routed to c.
+    goods is at c, heading down.
+    Removed goods.
+    """)
+}
+
+test "a signal without route locking stays off for a second train" with scenarios {
+  frame = """
+    lever 1 Starter
+    track outside to a to b to outside
+    signal 1 stops down trains at a
+    """
+  moves = """
+    pull 1
+    place goods at a heading down, run goods
+    place mail at a heading down, run mail
+    """
+  expect run_session(frame, moves) == all_made("""
+    Pulled 1 (Starter).
+    goods is at a, heading down.
+    goods is at b, heading down.
+    goods has left.
+    mail is at a, heading down.
+    mail is at b, heading down.
+    mail has left.
     """)
 }

@@ -56,3 +56,26 @@ test "spare levers don't hide that nothing can free a lever" with scenarios {
       No sequence of moves can free it.
     """)
 }
+
+test "a lever that only remove can free gets no suggestion" with scenarios {
+  frame = """
+    lever 1
+    track buffers to a to buffers
+    train at a holds 1
+    """
+  moves = """
+    place goods at a heading up
+    pull 1
+    run goods
+    remove goods, pull 1
+    """
+  expect run_session(frame, moves) == some_refused("""
+    goods is at a, heading up.
+    Can't pull 1:
+      "train at a holds 1" (line 3): goods is at a.
+      A brief search found no way to free it.
+    Can't run goods: it's at the buffers.
+    Removed goods.
+    Pulled 1.
+    """)
+}
