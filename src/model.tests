@@ -3,28 +3,14 @@
 import random { Rng }
 import ./commands
 import ./frame_file
+import ./model_locks { Lock, Sketch, position_word, random_locks }
 import ./model_track {
   Fork, Layout, Number, Place, Railway, heading_word, random_number, random_place,
 }
 import ./practice { Practice }
 
 type Name = goods | pilot
-type Kind = locks | released_by | released_by_either | holds | train_holds
-
-// Whether each lever in a condition has to be reversed.
-type Conditions = List<Bool> where it.size <= 3
-
-// One line of locking. It uses the levers and the other fields that its kind needs.
-data Line {
-  kind: Kind,
-  first: Number,
-  shuffle: u8,
-  place: Place,
-  only_if_reversed: Bool?,
-  conditions: Conditions,
-}
-
-type Lines = List<Line> where it.size <= 8
+type Sketches = List<Sketch> where it.size <= 8
 
 type Action =
   | throw_over(Number)
@@ -36,53 +22,8 @@ type Action =
 
 type Actions = List<Action> where it.size <= 30
 
-// Returns the five levers in some order. The rule takes the first ones, and the conditions the
-// last.
-fn Line.levers(self) -> List<Int> {
-  var others: List<Int> = [1, 2, 3, 4, 5], levers: List<Int> = [@first], choice = Int(@shuffle)
-  others.retain(lever => lever != @first)
-  for _ in 0..4 {
-    size = others.size
-    levers.push(others.remove(choice % size))
-    choice /= size
-  }
-
-  levers
-}
-
-// Returns each condition's lever, and whether it has to be reversed. A lock can't name a lever
-// twice, so a choice of releases only leaves room for two conditions.
-fn Line.wanted(self) -> List<(Int, Bool)> {
-  n = @levers()
-  room = if @kind is :released_by_either { 2 } else { 3 }
-  List.filled_by(min(@conditions.size, room), i => (n[4 - i], @conditions[i]))
-}
-
-fn position_word(is_reversed: Bool?) -> Str {
-  match is_reversed {
-    none => ""
-    some(true) => "reversed"
-    some(false) => "normal"
-  }
-}
-
-fn Line.text(self) -> Text {
-  n = @levers()
-  rule = match @kind {
-    :locks => "{n[0]} locks {n[1]}"
-    :released_by => "{n[0]} released by {n[1]}"
-    :released_by_either => "{n[0]} released by {n[1]} or {n[2]}"
-    :holds => "{n[0]} holds {n[1]} {position_word(@only_if_reversed)}"
-    :train_holds => "train at {@place.name} holds {n[1]} {position_word(@only_if_reversed)}"
-  }
-
-  conditions = @wanted().map(((lever, is_reversed)) => "{lever} {position_word(is_reversed)}")
-  if conditions.is_empty() { return rule.trim_end() }
-  "{rule.trim_end()} when {conditions.join(" and ")}"
-}
-
 // All that the frame's file says. The locking comes after the railway's lines.
-data World { railway: Railway, lines: List<Line> }
+data World { railway: Railway, locks: List<Lock> }
 
 data Model {
   is_reversed: [Bool; 6] = [false; 6],
@@ -101,24 +42,35 @@ fn Model.train_at(self, place: Place) -> Name? {
 }
 
 // Works through the cases, as a locking table is read, without trying the move.
-fn Model.is_held(self, line: Line, lever: Int) -> Bool {
-  n = line.levers()
-  on = @is_reversed
-  unmet = line.wanted().filter(((other, is_reversed)) => on[other] != is_reversed)
-  is_met = unmet.is_empty()
-  would_be_met = unmet is [(only, _)] and only == lever
-  is_caught = lever == n[1] and (line.only_if_reversed else on[lever]) == on[lever]
-  releases = if line.kind is :released_by { n[1..2] } else { n[1..3] }
-  pulled = releases.filter(release => on[release])
-  match line.kind {
-    :locks => (is_met and ((lever == n[0] and on[n[1]]) or (lever == n[1] and on[n[0]])))
-      or (would_be_met and on[n[0]] and on[n[1]])
-    :released_by | :released_by_either => (is_met and lever == n[0] and pulled.is_empty())
-      or (is_met and on[n[0]] and pulled == [lever])
-      or (would_be_met and on[n[0]] and pulled.is_empty())
-    :holds => is_met and is_caught and on[n[0]]
-    :train_holds => is_met and is_caught and @train_at(line.place) is not none
+fn Model.is_held(self, lock: Lock, lever: Number) -> Bool {
+  unmet = lock.conditions.filter(wanted => @is_reversed[wanted.lever] != wanted.is_reversed)
+  is_in_force = unmet.is_empty()
+  would_come_into_force = unmet is [only] and only.lever == lever
+  match lock.rule {
+    :locks(first, second) => {
+      is_other_pulled =
+        (lever == first and @is_reversed[second]) or (lever == second and @is_reversed[first])
+      are_both_pulled = @is_reversed[first] and @is_reversed[second]
+      (is_in_force and is_other_pulled) or (would_come_into_force and are_both_pulled)
+    }
+    :released_by(released, releases) => {
+      pulled = releases.filter(release => @is_reversed[release])
+      lacks_release = lever == released and pulled.is_empty()
+      is_last_release = @is_reversed[released] and pulled == [lever]
+      is_pulled_unreleased = @is_reversed[released] and pulled.is_empty()
+      (is_in_force and (lacks_release or is_last_release))
+        or (would_come_into_force and is_pulled_unreleased)
+    }
+    :holds(holder, held, only) =>
+      is_in_force and lever == held and @stands(held, only) and @is_reversed[holder]
+    :train_holds(place, held, only) =>
+      is_in_force and lever == held and @stands(held, only) and @train_at(place) is not none
   }
+}
+
+// If no position is given, either will do.
+fn Model.stands(self, lever: Number, only_if_reversed: Bool?) -> Bool {
+  only_if_reversed is none or only_if_reversed == @is_reversed[lever]
 }
 
 fn works_points(railway: Railway, lever: Int, at: Place) -> Bool {
@@ -240,7 +192,7 @@ fn Model.after(self, world: World, action: Action) -> Model {
   var next = self
   match action {
     :throw_over(lever) => {
-      is_held = world.lines.any(line => @is_held(line, lever))
+      is_held = world.locks.any(lock => @is_held(lock, lever))
       if is_held or not @on_points(world.railway, lever).is_empty() { fail Refused { reason: "" } }
       next.is_reversed[lever] = not @is_reversed[lever]
       for edit section in next.used {
@@ -343,28 +295,21 @@ fn Model.can_ever(self, world: World, goal: Action, actions: [Action]) -> Bool {
 }
 
 // Returns the line of a refusal that quotes this lock.
-fn Model.quoted(self, line: Line, number: Int, lever: Int) -> Text {
-  n = line.levers()
-  in_rule = match line.kind {
-    :locks | :released_by | :holds => n[..2]
-    :released_by_either => n[..3]
-    :train_holds => n[1..2]
-  }
-
-  others = (in_rule + line.wanted().map(wanted => wanted.0)).filter(other => other != lever)
+fn Model.quoted(self, lock: Lock, line: Int, lever: Number) -> Text {
+  others = lock.levers().filter(other => other != lever)
   var facts = others.map(other => "{other} is {position_word(@is_reversed[other])}")
-  if line.kind is :train_holds and @train_at(line.place) is some(name) {
-    facts.insert(0, "{name.name} is at {line.place.name}")
+  if lock.rule is :train_holds(place, _, _) and @train_at(place) is some(name) {
+    facts.insert(0, "{name.name} is at {place.name}")
   }
 
-  "  \"{line.text()}\" (line {number}): {facts.join(", and ")}."
+  "  \"{lock.text()}\" (line {line}): {facts.join(", and ")}."
 }
 
 fn check_refusal(model: Model, world: World, lever: Number, answer: [Text]) {
   var opening: List<Text> = ["Can't {model.typed(:throw_over(lever))}:"]
-  for index, line in world.lines {
-    number = world.railway.lines.size + index + 1
-    if model.is_held(line, lever) { opening.push(model.quoted(line, number, lever)) }
+  for index, lock in world.locks {
+    line = world.railway.lines.size + index + 1
+    if model.is_held(lock, lever) { opening.push(model.quoted(lock, line, lever)) }
   }
 
   expect answer.first_items(opening.size) == opening
@@ -430,9 +375,9 @@ fn check_answer(model: Model, world: World, action: Action, answer: [Text]) -> M
 }
 
 // Returns all that the program said.
-fn check_play(layout: Layout, lines: [Line], actions: [Action]) -> ignorable List<Text> {
-  world = World { railway: layout.railway(), lines }
-  file = (world.railway.lines + lines.map(line => line.text())).join("\n")
+fn check_play(layout: Layout, locks: [Lock], actions: [Action]) -> ignorable List<Text> {
+  world = World { railway: layout.railway(), locks }
+  file = (world.railway.lines + locks.map(lock => lock.text())).join("\n")
   var practice = Practice(frame_file.parse(file)), model = Model {}, has_refused = false
   var said = List<Text>()
   for action in actions {
@@ -450,41 +395,29 @@ fn check_play(layout: Layout, lines: [Line], actions: [Action]) -> ignorable Lis
   said
 }
 
-test "the program agrees with the model" (layout: Layout, lines: Lines, actions: Actions) {
-  check_play(layout, lines, actions)
+test "the program agrees with the model" (layout: Layout, sketches: Sketches, actions: Actions) {
+  check_play(layout, sketches.map(sketch => sketch.lock()), actions)
 }
 
 // Generated plays are mostly too short to bring two trains together, or to get deep into the
 // locking.
 fn check_long_play(layout: Layout, edit rng: Rng) -> ignorable List<Text> {
-  lines = random_lines(rng.below(9), edit rng)
+  locks = random_locks(rng.below(9), edit rng)
   choices = suggestible() + Name.all.map(name => Action.run(name))
-  check_play(layout, lines, List.filled_by(150, _ => {
+  check_play(layout, locks, List.filled_by(150, _ => {
     if rng.chance(0.02) { return Action.remove(Name.all[rng.below(2)]) }
     if rng.chance(0.9) { return choices[rng.below(choices.size)] }
     Action.place(Name.all[rng.below(2)], random_place(edit rng), rng.chance(0.5))
   }))
 }
 
-fn random_lines(count: Size, edit rng: Rng) -> List<Line> {
-  positions: List<Bool?> = [none, false, true]
-  List.filled_by(count, _ => Line {
-    kind: Kind.all[rng.below(5)],
-    first: random_number(edit rng),
-    shuffle: u8(rng.below(24)),
-    place: random_place(edit rng),
-    only_if_reversed: positions[rng.below(3)],
-    conditions: List.filled_by(rng.below(4), _ => rng.chance(0.5)),
-  })
-}
-
 // Brings trains to the signals at each end, and now and then tries to put one in their way.
 fn check_play_with_routes(edit rng: Rng) -> ignorable List<Text> {
   layout = model_track.random_layout_with_routes(edit rng)
-  lines = random_lines(rng.below(4), edit rng)
+  locks = random_locks(rng.below(4), edit rng)
   check_play(
     layout,
-    lines,
+    locks,
     List
       .filled_by(60, _ => {
         name = Name.all[rng.below(2)]
@@ -527,18 +460,12 @@ test "the program agrees with the model over long plays with routes" {
 test "the program agrees with the model where track circuits hold a lever" {
   var rng = random.new(each(0..1000))
   layout = model_track.random_layout_with_routes(edit rng)
-  circuits = Place.all.filter(_ => rng.chance(0.7)).map(place => Line {
-    kind: :train_holds,
-    first: 2,
-    shuffle: 0,
-    place,
-    only_if_reversed: none,
-    conditions: [],
-  })
-
+  watched = Place.all.filter(_ => rng.chance(0.7))
+  circuits =
+    watched.map(place => Lock { rule: :train_holds(place, held: 1, only_if_reversed: none) })
   placing = Name.all.map(name => Action.place(name, random_place(edit rng), rng.chance(0.5)))
-  lines = circuits + random_lines(rng.below(3), edit rng)
-  check_play(layout, lines, placing.first_items(1 + rng.below(2)) + [Action.throw_over(1)])
+  locks = circuits + random_locks(rng.below(3), edit rng)
+  check_play(layout, locks, placing.first_items(1 + rng.below(2)) + [Action.throw_over(1)])
 }
 
 test "the long plays meet the rarer cases" {
@@ -607,7 +534,7 @@ test "spare levers change no other move's answer, however many there are and how
   }
 
   // Each spare takes the place of a blank line, so that the locks keep their line numbers.
-  var plain = layout.railway().lines + random_lines(rng.below(9), edit rng).map(line => line.text())
+  var plain = layout.railway().lines + random_locks(rng.below(9), edit rng).map(lock => lock.text())
   var padded = copy plain
   spares = List.filled_by(1 + rng.below(200), i => 6 + i)
   for spare in spares {
