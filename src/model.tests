@@ -5,7 +5,7 @@ import ./commands
 import ./frame_file
 import ./model_locks { Lock, Sketch, position_word, random_locks }
 import ./model_track {
-  Fork, Layout, Number, Place, Railway, heading_word, random_number, random_place,
+  Fork, Layout, Number, Place, Railway, Signal, heading_word, random_number, random_place,
 }
 import ./practice { Practice }
 
@@ -25,20 +25,41 @@ type Actions = List<Action> where it.size <= 30
 // All that the frame's file says. The locking comes after the railway's lines.
 data World { railway: Railway, locks: List<Lock> }
 
+// `held` has the sections that are held for the train, in order.
+data Train { name: Name, at: Place, is_down: Bool, held: List<Place> = [] }
+
 data Model {
+  // This goes by each lever's number, so its first item isn't used.
   is_reversed: [Bool; 6] = [false; 6],
-  // Where each train is, and whether it's heading down.
-  trains: [(Place, Bool)?; 2] = [none, none],
   // The trains that are there, in the order that they were placed.
-  placed: List<Name> = [],
-  // The sections that are held for each train, in order.
-  held: List<List<Place>> = [[], []],
-  // For each section and heading, the levers whose present pull has let a train take a route there.
-  used: [[[Bool; 6]; 2]; 5] = [[[false; 6]; 2]; 5],
+  trains: List<Train> = [],
+  // The signals that are back at danger, in the frame's order. Each has let a train take a route on
+  // its lever's present pull.
+  spent: List<Signal> = [],
 }
 
-fn Model.train_at(self, place: Place) -> Name? {
-  Name.all.first_where(name => @trains[Int(name)] is some((at, _)) and at == place)
+// Why a move can't be made, in the program's words if it's a train's.
+data Refused { reason: Text }
+
+fn Model.train_named(self, name: Name) -> Train? {
+  @trains.first_where(train => train.name == name)
+}
+
+fn Model.train_at(self, place: Place) -> Train? { @trains.first_where(train => train.at == place) }
+
+fn Model.train_to_move(self, name: Name) -> Train {
+  @train_named(name) else fail Refused { reason: "there's no such train" }
+}
+
+// The same, for a move that a routed train can't make.
+fn Model.unrouted_train(self, name: Name) -> Train {
+  train = @train_to_move(name)
+  if train.held.last() is some(end) { fail Refused { reason: "it's routed to {end.name}" } }
+  train
+}
+
+fn Model.update(edit self, changed: Train) {
+  @trains = @trains.map(train => if train.name == changed.name { changed } else { train })
 }
 
 // Works through the cases, as a locking table is read, without trying the move.
@@ -80,53 +101,44 @@ fn works_points(railway: Railway, lever: Int, at: Place) -> Bool {
 // Returns a line for each train that stands on points which the lever works, and then for each
 // held section that has such points.
 fn Model.on_points(self, railway: Railway, lever: Int) -> List<Text> {
-  standing = @placed.filter_map(name => {
-    (at, _) = try @trains[Int(name)]
-    if not works_points(railway, lever, at) { return none }
-    "  {name.name} is standing on the points at {at.name}."
-  })
-
-  standing + @placed.flat_map(name => {
-    over = @held[Int(name)].filter(at => works_points(railway, lever, at))
-    over.map(at => "  {name.name} is routed over the points at {at.name}.")
-  })
+  standing = @trains.filter(train => works_points(railway, lever, train.at))
+  standing.map(train => "  {train.name.name} is standing on the points at {train.at.name}.")
+    + @trains.flat_map(train => {
+      over = train.held.filter(at => works_points(railway, lever, at))
+      over.map(at => "  {train.name.name} is routed over the points at {at.name}.")
+    })
 }
-
-// Why a move can't be made, in the program's words if it's a train's.
-data Refused { reason: Text }
 
 fn Model.way_out(self, fork: Fork) -> Place? {
   if @is_reversed[fork.points_lever] { fork.ways.last() } else { fork.ways.first() }
 }
 
-fn Model.train(self, name: Name) -> (Place, Bool) {
-  @trains[Int(name)] else fail Refused { reason: "there's no such train" }
-}
-
 fn Model.check_empty(self, place: Place, but_for: Name) {
-  for name in Name.all.filter(name => name != but_for) {
-    if @train_at(place) == name { fail Refused { reason: "{name.name} is at {place.name}" } }
-    if @held[Int(name)].has(place) {
-      fail Refused { reason: "{place.name} is held for {name.name}" }
+  for other in @trains.filter(train => train.name != but_for) {
+    if other.at == place {
+      fail Refused { reason: "{other.name.name} is at {place.name}" }
+    }
+
+    if other.held.has(place) {
+      fail Refused { reason: "{place.name} is held for {other.name.name}" }
     }
   }
 }
 
 // Returns the sections that have to be clear for the train to move: the next one, or a whole route.
-fn Model.road(self, railway: Railway, name: Name) -> List<Place> {
-  (start, is_down) = @train(name)
-  var road = List<Place>(), at = start
-  while @way_out(railway.fork(at, is_down)) is some(to) {
-    behind = railway.fork(to, not is_down)
+fn Model.road(self, railway: Railway, train: Train) -> List<Place> {
+  var road = List<Place>(), at = train.at
+  while @way_out(railway.fork(at, train.is_down)) is some(to) {
+    behind = railway.fork(to, not train.is_down)
     if @way_out(behind) != at {
       fail Refused { reason: "points {behind.points_lever} are set against it" }
     }
 
-    @check_empty(to, name)
+    @check_empty(to, train.name)
     road.push(to)
     at = to
-    if not railway.fork(start, is_down).has_route { break }
-    if not railway.fork(to, is_down).signals.is_empty() { break }
+    if not railway.fork(train.at, train.is_down).has_route { break }
+    if not railway.fork(to, train.is_down).signals.is_empty() { break }
   }
 
   road
@@ -134,49 +146,47 @@ fn Model.road(self, railway: Railway, name: Name) -> List<Place> {
 
 // Makes one advance, and returns what's said about it.
 fn Model.advance(edit self, railway: Railway, name: Name) -> ignorable List<Text> {
-  (at, is_down) = @train(name)
+  train = @train_to_move(name)
 
   // Nothing is checked for a routed train, so the program has to let it go on, whatever was done.
-  if not @held[Int(name)].is_empty() {
-    @trains[Int(name)] = (@held[Int(name)].remove(0), is_down)
+  if train.held.first() is some(to) {
+    @update(Train { ..train, at: to, held: train.held[1..] })
     return [@train_text(name)]
   }
 
-  ahead = railway.fork(at, is_down)
-  off = ahead.signals.filter(
-    lever => @is_reversed[lever] and not @used[Int(at)][Int(is_down)][lever]
-  )
-  if not ahead.signals.is_empty() and off.is_empty() {
-    levers = ahead.signals.map(lever => "{lever}").join(" and ")
-    subject = if ahead.signals.size == 1 { "signal {levers} is" } else { "signals {levers} are" }
+  ahead = railway.fork(train.at, train.is_down)
+  signals = ahead.signals.map(lever => Signal { lever, at: train.at, is_down: train.is_down })
+  off = signals.filter(signal => @is_reversed[signal.lever] and not @spent.has(signal))
+  if not signals.is_empty() and off.is_empty() {
+    levers = signals.map(signal => "{signal.lever}").join(" and ")
+    subject = if signals.size == 1 { "signal {levers} is" } else { "signals {levers} are" }
     fail Refused { reason: "{subject} at danger" }
   }
 
   if ahead.ways.is_empty() and ahead.is_exit {
-    @trains[Int(name)] = none
-    @placed.retain(other => other != name)
+    @trains.retain(other => other.name != name)
   } else {
-    road = @road(railway, name)
+    road = @road(railway, train)
     to = road.first() else fail Refused { reason: "it's at the buffers" }
-    @trains[Int(name)] = (to, is_down)
-    @held[Int(name)] = road[1..]
+    @update(Train { ..train, at: to, held: road[1..] })
   }
 
   if not ahead.has_route { return [@train_text(name)] }
-  for lever in off { @used[Int(at)][Int(is_down)][lever] = true }
-  [@train_text(name)] + off.map(lever => back_at_danger(lever, at))
+  @spent = railway.signals.filter(signal => @spent.has(signal) or off.has(signal))
+  [@train_text(name)] + off.map(back_at_danger)
 }
 
-fn back_at_danger(lever: Int, at: Place) -> Text {
-  "Signal {lever} at {at.name} is back at danger."
+fn back_at_danger(signal: Signal) -> Text {
+  "Signal {signal.lever} at {signal.at.name} is back at danger."
 }
 
 // Returns how things stand after a run, and what's said about it.
 fn Model.ran(self, railway: Railway, name: Name) -> (Model, List<Text>) {
+  start = @train_to_move(name).at
   var next = self
   var said = next.advance(railway, name)
-  while next.trains[Int(name)] is not none {
-    if next.trains == @trains {
+  while next.train_named(name) is some(train) {
+    if train.at == start {
       return (next, said + ["{name.name} stops: it has come full circle."])
     }
 
@@ -195,35 +205,23 @@ fn Model.after(self, world: World, action: Action) -> Model {
       is_held = world.locks.any(lock => @is_held(lock, lever))
       if is_held or not @on_points(world.railway, lever).is_empty() { fail Refused { reason: "" } }
       next.is_reversed[lever] = not @is_reversed[lever]
-      for edit section in next.used {
-        for edit end in section { end[lever] = false }
-      }
+      next.spent.retain(signal => signal.lever != lever)
     }
-    :place(name, place, is_down) => {
-      if @trains[Int(name)] is not none {
+    :place(name, at, is_down) => {
+      if @train_named(name) is not none {
         fail Refused { reason: "there's already a train with that name" }
       }
 
-      @check_empty(place, name)
-      next.trains[Int(name)] = (place, is_down)
-      next.placed.push(name)
+      @check_empty(at, name)
+      next.trains.push(Train { name, at, is_down })
     }
     :turn(name) => {
-      (at, is_down) = @train(name)
-      if @held[Int(name)].last() is some(end) {
-        fail Refused { reason: "it's routed to {end.name}" }
-      }
-
-      next.trains[Int(name)] = (at, not is_down)
+      train = @unrouted_train(name)
+      next.update(Train { ..train, is_down: not train.is_down })
     }
     :remove(name) => {
-      _ = @train(name)
-      if @held[Int(name)].last() is some(end) {
-        fail Refused { reason: "it's routed to {end.name}" }
-      }
-
-      next.trains[Int(name)] = none
-      next.placed.retain(other => other != name)
+      train = @unrouted_train(name)
+      next.trains.retain(other => other != train)
     }
     :advance(name) => next.advance(world.railway, name)
     :run(name) => next = @ran(world.railway, name).0
@@ -248,9 +246,9 @@ fn Model.typed(self, action: Action) -> Text {
 }
 
 fn Model.train_text(self, name: Name) -> Text {
-  (at, is_down) = @trains[Int(name)] else return "{name.name} has left."
-  route = @held[Int(name)].last().map(end => ", routed to {end.name}") else ""
-  "{name.name} is at {at.name}, heading {heading_word(is_down)}{route}."
+  train = @train_named(name) else return "{name.name} has left."
+  route = train.held.last().map(end => ", routed to {end.name}") else ""
+  "{name.name} is at {train.at.name}, heading {heading_word(train.is_down)}{route}."
 }
 
 // Returns what `show` should print.
@@ -261,12 +259,7 @@ fn Model.shown(self, world: World) -> List<Text> {
     shown.push("   {lever}  {position_word(@is_reversed[lever]).pad_end(8)}  {freedom}")
   }
 
-  shown.append(@placed.map(name => @train_text(name)))
-  for (lever, at, is_down) in world.railway.signals {
-    if @used[Int(at)][Int(is_down)][lever] { shown.push(back_at_danger(lever, at)) }
-  }
-
-  shown
+  shown + @trains.map(train => @train_text(train.name)) + @spent.map(back_at_danger)
 }
 
 fn suggestible() -> List<Action> {
@@ -298,8 +291,8 @@ fn Model.can_ever(self, world: World, goal: Action, actions: [Action]) -> Bool {
 fn Model.quoted(self, lock: Lock, line: Int, lever: Number) -> Text {
   others = lock.levers().filter(other => other != lever)
   var facts = others.map(other => "{other} is {position_word(@is_reversed[other])}")
-  if lock.rule is :train_holds(place, _, _) and @train_at(place) is some(name) {
-    facts.insert(0, "{name.name} is at {place.name}")
+  if lock.rule is :train_holds(place, _, _) and @train_at(place) is some(train) {
+    facts.insert(0, "{train.name.name} is at {place.name}")
   }
 
   "  \"{lock.text()}\" (line {line}): {facts.join(", and ")}."

@@ -95,15 +95,19 @@ pub data Fork {
   has_route: Bool,
 }
 
+pub data Signal { lever: Number, at: Place, is_down: Bool }
+
 // A layout that's been laid out: the up and the down end of each section, each signal in the order
 // that it's first written, and the frame's lines.
-pub data Railway { forks: List<[Fork; 2]>, signals: List<(Number, Place, Bool)>, lines: List<Text> }
+pub data Railway { forks: List<[Fork; 2]>, signals: List<Signal>, lines: List<Text> }
 
 pub fn Railway.fork(self, at: Place, is_down: Bool) -> read Fork { @forks[Int(at)][Int(is_down)] }
 
 pub fn heading_word(is_down: Bool) -> Str {
   if is_down { "down" } else { "up" }
 }
+
+fn Post.signal(self) -> Signal { Signal { lever: @lever, at: @at, is_down: @is_down } }
 
 fn Layout.rails(self) -> List<Rail> {
   var rails = List<Rail>()
@@ -165,7 +169,7 @@ pub fn Layout.railway(self) -> Railway {
 
   Railway {
     forks: Place.all.map(at => [@fork(at, false), @fork(at, true)]),
-    signals: Set.of(@posts.map(post => (post.lever, post.at, post.is_down))).keys(),
+    signals: Set.of(@posts.map(post => post.signal())).keys(),
     lines: List.filled_by(5, i => "lever {i + 1}") + track + signals,
   }
 }
