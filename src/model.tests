@@ -1,5 +1,6 @@
 // Plays generated frames and moves on the program and on a plain model of README.md's rules. The
-// model shares no code with the program, and sees only the text that goes in and comes out.
+// model shares no code with the program, and sees only the text that goes in and comes out. Its
+// track is in model_track.tests, and its locking in model_locks.tests.
 import random { Rng }
 import ./commands
 import ./frame_file
@@ -501,47 +502,4 @@ test "the long plays with routes meet the rarer cases" {
     "remove goods: it's routed",
   ]
   for phrase in phrases { expect said.any(line => line.contains(phrase)) }
-}
-
-fn answer_to(edit practice: Practice, move: Str) -> List<Text> {
-  practice.answer(commands.parse_line(move)[0])
-}
-
-// Any move but `show`, or that of a lever above 5.
-fn random_move(edit rng: Rng) -> Text {
-  name = Name.all[rng.below(2)].name
-  match rng.below(10) {
-    0..=3 => "pull {random_number(edit rng)}"
-    4..=6 => "replace {random_number(edit rng)}"
-    7 => "place {name} at {random_place(edit rng).name} heading {heading_word(rng.chance(0.5))}"
-    else => "{["advance", "advance", "run", "turn", "remove"][rng.below(5)]} {name}"
-  }
-}
-
-test "spare levers change no other move's answer, however many there are and however they stand" {
-  var rng = random.new(each(0..200))
-  layout = if rng.chance(0.5) {
-    model_track.random_layout(edit rng)
-  } else {
-    model_track.random_layout_with_routes(edit rng)
-  }
-
-  // Each spare takes the place of a blank line, so that the locks keep their line numbers.
-  var plain = layout.railway().lines + random_locks(rng.below(9), edit rng).map(lock => lock.text())
-  var padded = copy plain
-  spares = List.filled_by(1 + rng.below(200), i => 6 + i)
-  for spare in spares {
-    at = rng.below(plain.size + 1)
-    plain.insert(at, "")
-    padded.insert(at, "lever {spare}")
-  }
-
-  var without = Practice(frame_file.parse(plain.join("\n")))
-  var with_spares = Practice(frame_file.parse(padded.join("\n")))
-  for _ in 0..80 {
-    verb = if rng.chance(0.7) { "pull" } else { "replace" }
-    _ = answer_to(edit with_spares, "{verb} {spares[rng.below(spares.size)]}")
-    move = random_move(edit rng)
-    expect answer_to(edit with_spares, move) == answer_to(edit without, move)
-  }
 }
