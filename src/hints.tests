@@ -15,6 +15,10 @@ fn busy_box_of(size: Int, lines: Str) -> SignalBox {
   SignalBox(frame_file.parse(busy_frame(size, lines)))
 }
 
+const shut_in = "track buffers to a to buffers\ntrain at a holds 2\n"
+
+// Which way is found, in a small frame.
+
 test "a bolt is drawn to move the points, and then put in again" {
   var box = box_of(3, "1 released by 2 and 3\n3 holds 2")
   box.move_lever(pull(3))
@@ -35,20 +39,6 @@ test "a train at the buffers is turned to get it off the points" {
     """)
   box.place("pilot", Train { section: "spur", heading: :down })
   expect find(box, pull(1)) == :moves([:turn("pilot"), :advance("pilot")])
-}
-
-test "a lever is only called impossible when the search has tried everything" {
-  box = busy_box_of(6, "1 released by 2\n1 locks 2")
-  expect find(box, pull(1)) == :impossible
-  expect find(box, pull(1), max_tries: 20) == :not_found
-}
-
-test "the final check rejects an illegal step, and moves that don't free the lever" {
-  box = box_of(3, "1 released by 2\n2 released by 3")
-  expect frees(box, [:lever(pull(3)), :lever(pull(2))], pull(1))
-  expect not frees(box, [:lever(pull(2)), :lever(pull(3)), :lever(pull(2))], pull(1))
-  expect not frees(box, [:lever(pull(3))], pull(1))
-  expect not frees(box, [:advance("ghost"), :lever(pull(3)), :lever(pull(2))], pull(1))
 }
 
 test "a train is signalled on its way, though turning it back would be quicker" {
@@ -87,7 +77,8 @@ test "a train is sent away early, if it would be shut in by the time that it's i
     == :moves([:lever(pull(3)), :advance("goods"), :lever(put_back(3)), :lever(pull(2))])
 }
 
-// A large frame is too much for the exhaustive search, so these rely on the other two.
+// A large frame is too much for the exhaustive search, so these rely on the direct and greedy ones.
+
 test "a train's way off the points is cleared, in a large frame" {
   var box = busy_box_of(180, """
     points 1 a to b or spur
@@ -172,6 +163,14 @@ test "a signal is pulled afresh, once the train ahead is off its route, in a lar
   ])
 }
 
+// What's said when no way is found.
+
+test "a lever is only called impossible when the search has tried everything" {
+  box = busy_box_of(6, "1 released by 2\n1 locks 2")
+  expect find(box, pull(1)) == :impossible
+  expect find(box, pull(1), max_tries: 20) == :not_found
+}
+
 test "no way is found if a lever's train needs a fresh pull that can't be had" {
   var box = box_of(2, """
     track buffers to a to outside
@@ -188,8 +187,6 @@ test "no way is found if a lever's train needs a fresh pull that can't be had" {
   expect find(box, put_back(1)) == :not_found
 }
 
-const shut_in = "track buffers to a to buffers\ntrain at a holds 2\n"
-
 test "a lever that removing a train would free isn't called impossible, and gets no suggestion" {
   var box = box_of(3, "{shut_in}1 released by 2\n1 released by 3")
   box.place("goods", Train { section: "a", heading: :down })
@@ -204,6 +201,16 @@ test "a lever is still impossible if it would be with the trains gone" {
   // That's enough tries while the train holds the other levers, but not once it's gone.
   expect search(box, pull(1), :exhaustive, 20) == :out_of_moves
   expect find(box, pull(1), max_tries: 20) == :not_found
+}
+
+// Leaving out needless moves, which `frees` judges.
+
+test "moves only free a lever if each is legal in its turn, and the lever can then move" {
+  box = box_of(3, "1 released by 2\n2 released by 3")
+  expect frees(box, [:lever(pull(3)), :lever(pull(2))], pull(1))
+  expect not frees(box, [:lever(pull(2)), :lever(pull(3)), :lever(pull(2))], pull(1))
+  expect not frees(box, [:lever(pull(3))], pull(1))
+  expect not frees(box, [:advance("ghost"), :lever(pull(3)), :lever(pull(2))], pull(1))
 }
 
 test "a suggestion of 100 moves is trimmed, though it loses only a few each time round" {
