@@ -18,21 +18,13 @@ spec fn is_same_but_for_spares(a: SignalBox, b: SignalBox) -> Bool {
 
 proof fn locks_ignore_spares(frame: Frame, a: Levers, b: Levers) {
   require agree_but_for_spares(frame, a, b)
-  claim every lock in frame.locks { is_broken(lock, a) == is_broken(lock, b) } by {
-    prove every lever: Lever {
-      if names(lock, lever) { is_working(frame, lever) }
-    }
-  }
+  claim every lock in frame.locks { is_broken(lock, a) == is_broken(lock, b) }
 
   claim every lock in frame.locks {
     every lever: Lever {
       every trains: Trains {
         has_hold_of(lock, lever, a, trains) == has_hold_of(lock, lever, b, trains)
       }
-    }
-  } by {
-    prove every other: Lever {
-      if names(lock, other) { is_working(frame, other) }
     }
   }
 }
@@ -44,12 +36,6 @@ proof fn rails_ignore_spares(frame: Frame, a: Levers, b: Levers) {
       every to: Text {
         rails_join(frame.track, from, heading, to, a)
           == rails_join(frame.track, from, heading, to, b)
-      }
-    }
-  } by {
-    prove every lever: Lever {
-      if works_points(frame.track, from, lever) or works_points(frame.track, to, lever) {
-        is_working(frame, lever)
       }
     }
   }
@@ -66,8 +52,6 @@ proof fn signals_ignore_spares(frame: Frame, a: Levers, b: Levers, spent: Spent)
   require agree_but_for_spares(frame, a, b)
   claim every signal in frame.track.signals {
     shows_off(signal, a, spent) == shows_off(signal, b, spent)
-  } by {
-    prove is_working(frame, signal.lever)
   }
 }
 
@@ -140,8 +124,6 @@ proof fn advances_ignore_spares(
     prove rules.signals_allow(b, was)
     prove every route: List<Text> {
       if rules.is_clear_route(a, name, was, route) { rules.is_clear_route(b, name, was, route) }
-    } by {
-      routes_ignore_spares(a.frame, a.levers, b.levers, was, route)
     }
   }
 }
@@ -196,8 +178,6 @@ proof fn paths_ignore_spares(a: SignalBox, b: SignalBox, moves: [Move], end_a: S
         steps_ignore_spares(before_a, before_b, last, end_a)
       }
     }
-  } else {
-    prove is_legal_path(b, moves, b)
   }
 }
 
