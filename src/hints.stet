@@ -122,28 +122,33 @@ pub fn find(box: SignalBox, goal: Setting, max_tries: Int = brief) -> Hint {
   // A trainee is never told to give up on a lever that could be freed.
   claim if result is :impossible { is_held_for_good(box, goal) }
 
-  match try_each_strategy(box, goal, max_tries) {
-    :found(moves) if moves.size <= longest_to_trim => :moves(trimmed(box, moves, goal))
-    :found(moves) => :moves(moves)
-    :out_of_moves if is_hopeless(box, goal, max_tries) => :impossible
+  // A search never moves a spare, but each state that it keeps would list those that are reversed.
+  start = box.with_spares_normal()
+  match try_each_strategy(start, goal, max_tries) {
+    :found(moves) => {
+      proof ways_ignore_spares(start, box, moves, goal)
+      :moves(if moves.size <= longest_to_trim { trimmed(box, moves, goal) } else { moves })
+    }
+    :out_of_moves if is_held_in_bare_box(start, goal, max_tries) => {
+      proof trains_and_spares_are_no_help(box, goal)
+      :impossible
+    }
     :out_of_moves | :out_of_tries => :not_found
   }
 }
 
 // Stops at the first way that's found, or once the exhaustive search has shown that there's none.
-fn try_each_strategy(box: SignalBox, goal: Setting, max_tries: Int) -> Outcome {
-  proved require is_working(box.frame, goal.lever)
-  claim if result is :found(moves) { is_way_to(box, moves, goal) }
-  claim if result is :out_of_moves { has_no_way_without_spares(box.with_spares_normal(), goal) }
+fn try_each_strategy(start: SignalBox, goal: Setting, max_tries: Int) -> Outcome {
+  proved require is_working(start.frame, goal.lever)
+  claim if result is :found(moves) {
+    is_way_to(start, moves, goal) and leave_spares_alone(start.frame, moves)
+  }
 
-  // A search never moves a spare, but each state that it keeps would list those that are reversed.
-  start = box.with_spares_normal()
+  claim if result is :out_of_moves { has_no_way_without_spares(start, goal) }
+
   for strategy in Strategy.all {
     match search(start, goal, strategy, max_tries) {
-      :found(moves) => {
-        proof ways_ignore_spares(start, box, moves, goal)
-        return :found(moves)
-      }
+      :found(moves) => return :found(moves)
       :out_of_moves if strategy is :exhaustive => return :out_of_moves
       :out_of_moves | :out_of_tries => {}
     }
@@ -152,20 +157,12 @@ fn try_each_strategy(box: SignalBox, goal: Setting, max_tries: Int) -> Outcome {
   :out_of_tries
 }
 
-// A trainee can remove trains, though a search can't. So a lever that the search found no way to
-// free is only hopeless if there's none in a bare box either, with the trains gone.
-fn is_hopeless(box: SignalBox, goal: Setting, max_tries: Int) -> Bool {
-  proved require is_working(box.frame, goal.lever)
-  claim if result and has_no_way_without_spares(box.with_spares_normal(), goal) {
-    is_held_for_good(box, goal)
-  }
-
-  proof trains_and_spares_are_no_help(box, goal)
-
-  // With no trains or spent signals to take away, this would only repeat the search that was made.
-  if box.trains.is_empty() and box.spent.is_empty() { return true }
-  bare = box.with_spares_normal().without_trains()
-  search(bare, goal, :exhaustive, max_tries) is :out_of_moves
+// A trainee can remove trains, though a search can't. So once the search has found no way from
+// `start`, this asks whether there's none in a bare box either, with the trains gone.
+fn is_held_in_bare_box(start: SignalBox, goal: Setting, max_tries: Int) -> Bool {
+  // With no trains or spent signals, `start` is bare already, and its search needn't be repeated.
+  if start.trains.is_empty() and start.spent.is_empty() { return true }
+  search(start.without_trains(), goal, :exhaustive, max_tries) is :out_of_moves
 }
 
 // Leaves out needless moves, one at a time. Losing one can make another needless, so it goes round
