@@ -1,8 +1,14 @@
 # The Practice Lever Frame
 
-`lever-frame` is a signal box to practice on. An instructor describes the levers, the locks and the
-track in a file. A trainee pulls levers and runs trains, and whatever the frame would prevent is
-refused, with the reason and a way to free the lever.
+`lever-frame` lets volunteers at a steam railway practice before they touch the real signal box. The
+levers in a box work its points and signals, and they lock one another so that they can't be set
+unsafely. An instructor describes the levers, the locks and the track in a file, which is called a
+*frame*. A trainee then pulls levers and runs trains. The program refuses whatever the real box would
+prevent, says why, and suggests a way to free a lever that won't move.
+
+## Running it
+Build the program, and give it a frame and some moves. This example uses Ashcombe, a small station
+whose frame comes with the program.
 
     $ stet build -o lever-frame
     $ echo "pull 9, pull 12" | ./lever-frame examples/ashcombe.frame
@@ -11,13 +17,23 @@ refused, with the reason and a way to free the lever.
       "12 released by 8" (line 40): 8 (East points) is normal.
       To free it: replace 9, pull 8, pull 9
 
-Run `./lever-frame examples/ashcombe.frame` to type moves at a prompt, or add a file of them, such as
-`examples/crossing.moves`. It exits with 0 if every move was made, 1 if any was refused, and 2 if a
-file can't be read or a line has a mistake.
+To type moves at a prompt, run `./lever-frame examples/ashcombe.frame`, and press Ctrl-D to leave. To
+play a file of moves, run `./lever-frame examples/ashcombe.frame examples/crossing.moves`.
+
+| Exit code | What it means |
+|-|-|
+| 0 | Every move was made. |
+| 1 | A move was refused. |
+| 2 | A file couldn't be read, or a line had a mistake. |
+| 101 | Every move was made, but the output couldn't be written, as on a full disk. After a refusal or a mistake, the code is still 1 or 2. |
+| 141 | Whatever was reading the output went away, as `head` does. |
 
 ## Moves
-Practice starts with every lever *normal*, and no trains. A lever that's pulled is *reversed*. Put
-each move on a line of its own, or put commas between them, so a suggestion can be pasted back in.
+Practice starts with every lever *normal*, and no trains. A lever that's pulled is *reversed*. The two
+directions along the line are called *up* and *down*. A signal is at *danger*, which means stop, until
+its lever is pulled, and then it's *off*.
+
+Put each move on a line of its own, or put commas between them, so a suggestion can be pasted back in.
 A comma between a move and its train's name is a mistake, as in `remove, show`. Anywhere else, a
 comma counts as a space. A line with a mistake is skipped whole.
 
@@ -36,10 +52,21 @@ A train is stopped by a signal at danger, trailing points that are set against i
 buffers. Points can't be moved while a train stands on them. A frame with [routes](#routes) refuses
 more.
 
+### Suggestions
+When a lever is held, the program searches briefly for moves that would free it. It may pull and
+replace levers, and advance and turn trains.
+
 A suggestion teaches real working, so it never uses `remove`. If that's the only way to free a lever,
 the answer is "A brief search found no way to free it." A suggestion of up to 100 moves has no
 needless one, though there may be a shorter way. Spare levers, which no lock, condition, points or
 signal names, make no difference to the search.
+
+The search also says that it found no way when it gives up, so there may still be one. With 40 levers
+that aren't spares, it can miss a way of just three moves. "No sequence of moves can free it" means
+that there's really none.
+
+A search among hundreds of trains can take a lot of memory: about 180 MB with 100 trains, and 1.2 GB
+with 400.
 
 ## Describing a frame
 [examples/ashcombe.frame](examples/ashcombe.frame) is a whole box. Write one statement on each line,
@@ -72,9 +99,9 @@ of every section have to lead somewhere, if only to `buffers` or `outside`.
 
 | Statement | What it means |
 |-|-|
-| `track a to b to c` | Plain track. It may begin or end with `outside` or `buffers`. |
-| `points 2 a to b or c` | Points in section a, which lead to b when 2 is normal, and to c when it's reversed. |
-| `points 2 a or b to c` | The same, facing the other way. These are in section c. |
+| `track a to b to c` | Plain track joins these sections. It may begin or end with `outside` or `buffers`. |
+| `points 2 a to b or c` | Points in section a lead to b when 2 is normal, and to c when it's reversed. |
+| `points 2 a or b to c` | These points face the other way, and are in section c. |
 | `signal 1 stops down trains at a` | A down train can only leave a while 1 is reversed. Where several signals stand together, any one will do. |
 
 A crossover is two sets of points on one lever: `points 2 a to b or y` and `points 2 x or a to y`.
@@ -89,7 +116,7 @@ Lines of track and points may come in any order, but two tracks can only meet at
 | `1 released by 2 or 3` | Either will do, and the last one left can't be replaced. |
 | `1 holds 2` | While 1 is reversed, 2 can't move either way. 2 has no effect on 1. |
 | `1 holds 2 normal` | While 1 is reversed, 2 can be replaced but not pulled. `reversed` is the opposite. |
-| `train at a holds 2` | The same as `holds`, while a train is in section a. |
+| `train at a holds 2` | This works as `holds` does, while a train is in section a. |
 
 A list, as in `1 locks 2, 3 and 4`, makes a lock for each. `1 released by 2, 3 or 4` is one choice of
 three, and anything else that 1 needs goes on a line of its own.
@@ -122,12 +149,21 @@ section at a time. Meanwhile:
 
 As a train takes a route, even an empty one, each of those signals that was off goes back to danger,
 until its lever is replaced and pulled again. The lever stays reversed, with all its locking, and its
-signals at other places or for the other heading are unaffected. At Ashcombe, with 12 pulled:
+signals at other places or for the other heading are unaffected. Here a train takes the route from
+signal 12 at Ashcombe:
 
-    > advance passenger
+    $ ./lever-frame examples/ashcombe.frame <<END
+    place passenger at cutting heading up
+    pull 8, pull 9, pull 12
+    advance passenger
+    replace 12, pull 6
+    END
+    passenger is at cutting, heading up.
+    Pulled 8 (East points).
+    Pulled 9 (East point lock).
+    Pulled 12 (Up home).
     passenger is at east, heading up, routed to loop.
     Signal 12 (Up home) at cutting is back at danger.
-    > replace 12, pull 6
     Replaced 12 (Up home).
     Can't pull 6 (Yard points):
       passenger is routed over the points at neck.
@@ -137,17 +173,18 @@ signals at other places or for the other heading are unaffected. At Ashcombe, wi
 The proofs cover what the box does with a move, for every frame, however its levers and trains stand.
 Except where it's said below, they don't cover reading your text or putting the answer into words.
 Nor do they rule out a crash, or running out of memory. [src/rules.stet](src/rules.stet) says what
-each move means for the proofs, without calling the code that makes the move.
+each move means for the proofs, without calling the code that makes the move. To check the proofs,
+run `stet prove`, and to run the tests, run `stet test --scripts`.
 
 ### Proved
-Of every move:
+These rules are proved of every move:
 - Practice starts on the frame that was read, with every lever normal and no trains.
 - A refused move changes nothing, and its answer begins with "Can't". A line with a mistake changes
   nothing either.
 - A lever's move changes only that lever and its signals. A train's move, even a `run`, changes only
   that train, its route and the route signals that it passes.
 
-Of levers:
+These are proved of levers:
 - A lever moves exactly when it exists, isn't already in that position, and nothing holds it.
 - The reason for a held lever lists every lock that holds it, every train on its points and every
   held section with its points, and nothing else.
@@ -155,7 +192,7 @@ Of levers:
   of its levers is pulled second.
 - A list after `holds` is read with a position for every lever, or for none.
 
-Of trains:
+These are proved of trains:
 - No two trains are ever in one section, and points never move under a train.
 - A train is placed exactly when its name isn't in use and the section exists, is empty and isn't
   held.
@@ -171,7 +208,7 @@ Of trains:
 - The track of any frame that's accepted joins up both ways. So a train that advances and is turned
   at once can only go back the way it came, and only a signal, or the route from it, can stop it.
 
-Of routes:
+These are proved of routes:
 - When a train takes a route, the rest of that route is held for it.
 - It can then always advance to the route's end, by exactly those sections. No other move shifts the
   train or changes what's held for it.
@@ -179,7 +216,7 @@ Of routes:
   the signals is off, it leaves them all at danger, and only pulling a signal's lever brings it off.
 - In a frame with no routes, no section is ever held and no train puts a signal back to danger.
 
-Of suggestions:
+These are proved of suggestions:
 - A suggestion is legal at every step, and frees the lever, however the spare levers stand.
 - A suggestion's steps only pull, replace, advance and turn, so none is a `remove`.
 - No suggestion of up to 100 moves has a needless one: with any one move left out, the rest aren't
@@ -190,25 +227,24 @@ Of suggestions:
 The proofs about suggestions take Stet's own maps and sets on trust.
 
 ### Only tested
-- That a good frame or move is accepted and means what this page says, and that mistakes are reported.
-  After `holds`, lists of up to four levers are tried with every mix of positions. Each has to be
-  a mistake or mean one line for each lever, as its positions call for.
-- That a label which reads like a lock is a mistake, and so is a comma before a train's name.
-- That a frame's line which can't be read never gets a line above it blamed.
-- That each move that's typed is tried once, in its turn.
-- That what's printed matches the reason, the journey or the suggestion that was worked out. That
-  includes each lock that's quoted, and its line number.
-- What `show` prints, and the exit codes.
-- The order in which locks and trains are listed, and which reason is given if one section has both
-  points and a train in the way.
-- That route locking changes no move's answer in a frame with no `route` line.
-- That spare levers change no answer, except to `show` and their own moves. Generated frames are played
+The rest is tested on examples and on generated input, but isn't proved:
+- A good frame or move is accepted and means what this page says, and mistakes are reported. After
+  `holds`, lists of up to four levers are tried with every mix of positions. Each has to be a mistake
+  or mean one line for each lever, as its positions call for.
+- A label which reads like a lock is a mistake, and so is a comma before a train's name.
+- A frame's line which can't be read never gets a line above it blamed.
+- Each move that's typed is tried once, in its turn.
+- What's printed matches the reason, the journey or the suggestion that was worked out. That includes
+  each lock that's quoted, and its line number.
+- `show` prints how things stand, and the exit codes are as this page says.
+- Locks and trains are listed in order, and points are named first if one section has both points and
+  a train in the way.
+- Route locking changes no move's answer in a frame with no `route` line.
+- Spare levers change no answer, except to `show` and their own moves. Generated frames are played
   with and without up to 200 of them.
-- That the search finds a way rather than giving up, which way it prefers, and how long it takes.
-  Giving up doesn't mean that there's no way: with 40 working levers, it can miss one of just three
-  moves.
+- On the frames that are tried, the search finds a way in good time, and prefers a direct one.
 
 Most of that is compared with a plain model, which works out the answers to generated moves. Its
 frames have five levers, two trains, any layout of five sections, with or without routes, and locks
-with up to three conditions. test/large.sh runs a frame of 180 working levers, one with 100,000
+with up to three conditions. test/large.sh runs a frame of 180 levers in use, one with 100,000
 spares, and a line and a route of 100,000 sections, and removes about 10,000 trains.

@@ -70,6 +70,15 @@ test "two trains cross at Ashcombe" with scenarios {
     == CommandResult { exit_code: 1, stdout: crossing_output.utf8_lossy() }
 }
 
+test "README.md's first example runs as it's shown" with scenarios {
+  expect run_session(ashcombe, "pull 9, pull 12\n") == some_refused("""
+    Pulled 9 (East point lock).
+    Can't pull 12 (Up home):
+      "12 released by 8" (line 40): 8 (East points) is normal.
+      To free it: replace 9, pull 8, pull 9
+    """)
+}
+
 test "practice goes on after a refusal, and ends with 1" with scenarios {
   expect run_session(small_frame, "pull 9\npull 3\n")
     == some_refused("Can't pull 9: there's no such lever.\nPulled 3.")

@@ -34,5 +34,11 @@ END
 expect_exit 2 "$PROGRAM" missing
 expect_text err 'no such file or folder'
 
+# Nothing can be written to /dev/full, on a system that has it. That only turns a 0 into 101.
+if [ -c /dev/full ]; then
+  expect_exit 101 sh -c 'echo "pull 1" | "$PROGRAM" box > /dev/full'
+  expect_exit 1 sh -c '"$PROGRAM" box moves > /dev/full'
+fi
+
 expect_exit 0 "$PROGRAM" --help
 expect_text out usage

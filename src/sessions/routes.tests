@@ -1,7 +1,7 @@
 // Sessions about route locking.
 import server/scenarios
 import ../main { all_made, run_session, some_refused }
-import ../sample_frames { merging }
+import ../sample_frames { ashcombe, merging }
 
 const loop_and_yard = """
   lever 1 Home
@@ -343,5 +343,26 @@ test "a signal without route locking stays off for a second train" with scenario
     mail is at a, heading down.
     mail is at b, heading down.
     mail has left.
+    """)
+}
+
+test "README.md's example of a route runs as it's shown" with scenarios {
+  moves = """
+    place passenger at cutting heading up
+    pull 8, pull 9, pull 12
+    advance passenger
+    replace 12, pull 6
+    """
+  expect run_session(ashcombe, moves) == some_refused("""
+    passenger is at cutting, heading up.
+    Pulled 8 (East points).
+    Pulled 9 (East point lock).
+    Pulled 12 (Up home).
+    passenger is at east, heading up, routed to loop.
+    Signal 12 (Up home) at cutting is back at danger.
+    Replaced 12 (Up home).
+    Can't pull 6 (Yard points):
+      passenger is routed over the points at neck.
+      To free it: advance passenger, advance passenger
     """)
 }
