@@ -62,8 +62,7 @@ There are none.
   the way, and sending a train on to turning it back. Needless moves are then left out, the last first,
   unless the way that was found has more than 100 moves.
 - The search gives up after about 90,000 trial moves, which is about a second on a frame of 180 working
-  levers, and it then has to say that it gave up. Each try at passing a signal looks along its route, so
-  a blocked route of 10,000 sections makes it take about four seconds, and one of 100,000 takes over a
-  minute.
+  levers. Each try at passing a signal looks along its route, so a blocked route of 10,000 sections
+  makes it take about four seconds, and one of 100,000 takes over a minute.
 - It only says that nothing can free a lever if, spares aside, it has tried every state that can be
   reached, and every way that the levers could be worked with the trains gone.
